@@ -1,0 +1,61 @@
+// The garden, its four lettuces, and how the snail crawls among them.
+
+pub const max_days = 14
+
+// Days count from 1. Day 0 is the morning before the snail first moves.
+pub type Day = Int where 0 <= it <= max_days
+
+// The garden's side is 1, and `east` and `north` say where each lettuce grows.
+pub table Lettuce | title: Str   | corner: Str  | east: Int | north: Int {
+  romaine         | "Romaine"    | "north-west" | 0         | 1
+  iceberg         | "Iceberg"    | "north-east" | 1         | 1
+  lollo           | "Lollo"      | "south-west" | 0         | 0
+  butterhead      | "Butterhead" | "south-east" | 1         | 0
+}
+
+// A place where the snail can rest, which is exactly `x / scale` east and `y / scale` north of the
+// garden's south-west corner.
+pub type Point { pub readonly x: Int, pub readonly y: Int, pub readonly scale: Int }
+  // The snail never leaves the garden, and never reaches a lettuce.
+  claim 0 < @x < @scale and 0 < @y < @scale
+  // It starts on a fifth, and halving never cancels that. This keeps it off every sighting's edge.
+  claim @scale % 5 == 0 and @x % 5 == 2 and @y % 5 == 1
+
+// The snail lives under a flowerpot, which is where every trail starts.
+pub fn flowerpot() -> Point { Point { x: 2, y: 1, scale: 5 } }
+
+pub fn Point.halfway_to(self, lettuce: Lettuce) -> Point {
+  // Each way, the distance that's left to the lettuce is half of what it was.
+  claim 2 * (lettuce.east * result.scale - result.x) * @scale
+    == (lettuce.east * @scale - @x) * result.scale
+  claim 2 * (lettuce.north * result.scale - result.y) * @scale
+    == (lettuce.north * @scale - @y) * result.scale
+
+  Point { x: @x + lettuce.east * @scale, y: @y + lettuce.north * @scale, scale: 2 * @scale }
+}
+
+// Where the snail rests at the end of `day`. A trail lists the lettuce that tempts it each day.
+pub fn resting_place(trail: [Lettuce], day: Day) -> Point {
+  require day <= trail.size
+  claim result.scale == 5 << day
+  claim never panics except ["deep recursion"]
+  claim terminates
+
+  if day == 0 { flowerpot() } else { resting_place(trail, day - 1).halfway_to(trail[day - 1]) }
+}
+
+// Writes a fraction in its lowest terms, such as "3/8", "−1/2" or "1".
+pub fn fraction(numerator: Int, denominator: Int) -> Text {
+  require denominator > 0
+
+  divisor = greatest_common_divisor(numerator.abs(), denominator)
+  sign = if numerator < 0 { "−" } else { "" }
+  (top, bottom) = (numerator.abs() / divisor, denominator / divisor)
+  if bottom == 1 { "{sign}{top}" } else { "{sign}{top}/{bottom}" }
+}
+
+fn greatest_common_divisor(a: Int, b: Int) -> Int {
+  if b == 0 { a } else { greatest_common_divisor(b, a % b) }
+}
+
+pub fn Point.describe(self) -> Text { "{fraction(@x, @scale)} east, {fraction(@y, @scale)} north" }
