@@ -1,0 +1,110 @@
+// What a witness can say: that on some day the snail rested in a stripe, a bed or a diagonal band.
+import ./garden { Day, Lettuce, Point, resting_place }
+import ./quarters { Square, is_within, side }
+
+// A diagonal's measure runs from minus one side to two sides.
+pub type Ticks = Int where -side <= it <= 2 * side
+
+// A way to measure a place, as so much of its distance east plus so much of its distance north.
+pub table Measure | east: Int | north: Int {
+  eastward        | 1         | 0
+  northward       | 0         | 1
+  sum             | 1         | 1
+  difference      | 1         | -1
+}
+
+// The ground between two parallel edges.
+pub data Strip { measure: Measure, low: Ticks, high: Ticks } where low < high
+
+// The snail rested where all of the strips overlap. Their edges follow the grid of quarters that
+// are nested `depth` deep, so the sighting speaks of that many days, counting back from `day`.
+pub data Sighting { day: Day, depth: Day, strips: List<Strip> } where 1 <= depth <= day
+
+pub type Shape = stripe | bed | band
+
+// A point's measure in ticks, times its scale, which keeps it a whole number.
+pub spec fn reading(measure: Measure, point: Point) -> Int {
+  side * (measure.east * point.x + measure.north * point.y)
+}
+
+pub spec fn is_inside(strip: Strip, point: Point) -> Bool {
+  strip.low * point.scale < reading(strip.measure, point) < strip.high * point.scale
+}
+
+// Whether a snail that took this trail would have rested where the witness says.
+pub spec fn fits(sighting: Sighting, trail: [Lettuce]) -> Bool {
+  sighting.day <= trail.size
+    and every strip in sighting.strips { is_inside(strip, resting_place(trail, sighting.day)) }
+}
+
+// No resting place is on any edge, so it never matters whether a sighting includes its edges.
+pub proof fn never_on_an_edge(point: Point, measure: Measure, edge: Ticks) {
+  claim reading(measure, point) != edge * point.scale
+}
+
+// The measure of the place that's `x` east and `y` north, in the same units.
+pub fn Measure.at(self, x: Int, y: Int) -> Int { @east * x + @north * y }
+
+// The least and the most that a square measures, which are at two of its corners.
+pub fn Measure.range_in(self, square: Square) -> (Int, Int) {
+  least = @at(square.x, square.y) + min(@north, 0) * square.size
+  (least, least + (@east + @north.abs()) * square.size)
+}
+
+fn Strip.has(self, point: Point) -> Bool {
+  @low * point.scale < side * @measure.at(point.x, point.y) < @high * point.scale
+}
+
+// Whether the strip and the square share any ground. An edge or a corner alone doesn't count.
+fn Strip.touches(self, square: Square) -> Bool {
+  claim every point: Point {
+    if is_inside(self, point) and is_within(square, point) { result }
+  }
+
+  (least, most) = @measure.range_in(square)
+  least < @high and @low < most
+}
+
+fn Strip.covers(self, square: Square) -> Bool {
+  (least, most) = @measure.range_in(square)
+  @low <= least and most <= @high
+}
+
+pub fn Sighting.is_true_of(self, trail: [Lettuce]) -> Bool {
+  claim result == fits(self, trail)
+
+  if @day > trail.size { return false }
+  place = resting_place(trail, @day)
+  @strips.all(strip => strip.has(place))
+}
+
+pub fn Sighting.touches(self, square: Square) -> Bool {
+  @strips.all(strip => strip.touches(square))
+}
+
+pub fn Sighting.covers(self, square: Square) -> Bool { @strips.all(strip => strip.covers(square)) }
+
+// The earliest day that the sighting speaks of.
+pub fn Sighting.first_day(self) -> Day { @day - @depth + 1 }
+
+pub fn Sighting.shape(self) -> Shape {
+  if @strips.size > 1 { return :bed }
+  if @strips.any(strip => strip.measure is :sum | :difference) { :band } else { :stripe }
+}
+
+// A strip whose edges are counted in the squares of a grid that's `depth` quarters deep.
+pub fn strip(measure: Measure, depth: Day, low: Int, high: Int) -> Strip {
+  Strip { measure, low: low * (side >> depth), high: high * (side >> depth) }
+}
+
+// A stripe or a diagonal band, with its edges counted as `strip` counts them.
+pub fn between(day: Day, depth: Day, measure: Measure, low: Int, high: Int) -> Sighting {
+  Sighting { day, depth, strips: [strip(measure, depth, low, high)] }
+}
+
+// A bed, with the pair of edges each way counted as `strip` counts them.
+pub fn bed(day: Day, depth: Day, east: (Int, Int), north: (Int, Int)) -> Sighting {
+  across = strip(:eastward, depth, east.0, east.1)
+  up = strip(:northward, depth, north.0, north.1)
+  Sighting { day, depth, strips: [across, up] }
+}
