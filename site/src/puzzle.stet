@@ -1,0 +1,43 @@
+// A puzzle, and the rules that every puzzle keeps, whoever set it.
+import ./deduce { deduce }
+import ./garden { Day, Lettuce, max_days }
+import ./sighting { Sighting, fits }
+
+pub type Puzzle { pub readonly answer: List<Lettuce>, pub readonly sightings: List<Sighting> }
+  claim 1 <= @answer.size <= max_days
+  // Every witness tells the truth.
+  claim every sighting in @sightings { fits(sighting, @answer) }
+  // No other trail fits all that they say, so every day has a single answer.
+  claim every trail: List<Lettuce> {
+    if trail.size == @answer.size and every sighting in @sightings { fits(sighting, trail) } {
+      trail == @answer
+    }
+  }
+  // On most days nobody saw the snail, so those have to be deduced from later ones.
+  claim 2 * unseen_days(@sightings, @answer.size) > @answer.size
+
+// How many of the days have no sighting of their own.
+pub fn unseen_days(sightings: [Sighting], days: Day) -> Int {
+  claim result
+    == range_list(1, days + 1).count(day => every sighting in sightings { sighting.day != day })
+
+  var count = 0
+  for day in 1..=days {
+    if sightings.all(sighting => sighting.day != day) { count += 1 }
+  }
+
+  count
+}
+
+// Returns none unless the sightings are true, are well spaced, and settle every day by deduction.
+pub fn Puzzle.checked(answer: [Lettuce], sightings: [Sighting]) -> Puzzle? {
+  claim if result is some(puzzle) { puzzle.answer == answer and puzzle.sightings == sightings }
+
+  days = try Day.of(answer.size)
+  if 2 * unseen_days(sightings, days) <= days { return none }
+  if not sightings.all(sighting => sighting.is_true_of(answer)) { return none }
+  if not deduce(sightings, days).all(open => open.size == 1) { return none }
+  Puzzle { answer, sightings }
+}
+
+pub fn Puzzle.days(self) -> Day { @answer.size }
