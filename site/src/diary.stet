@@ -1,0 +1,72 @@
+// The player's grid of days against lettuces.
+import json { Json }
+import ./deduce { Options }
+import ./garden { Day, Lettuce }
+
+// A pick leaves the day's other crosses as they are, so it can be tried and taken back.
+pub data Entry { crossed: List<Lettuce> = [], picked: Lettuce? = none }
+
+// It has an entry for each day, with day 1 first.
+pub data Diary { entries: List<Entry> }
+
+pub Entry is Json
+pub Diary is Json
+
+pub fn Entry.allows(self, lettuce: Lettuce) -> Bool {
+  if @picked is some(picked) { lettuce == picked } else { not @crossed.has(lettuce) }
+}
+
+pub fn Entry.open(self) -> List<Lettuce> {
+  claim every lettuce: Lettuce { result.has(lettuce) == @allows(lettuce) }
+
+  Lettuce.all.filter(lettuce => @allows(lettuce))
+}
+
+// The day's lettuce, if it has been picked or is the only one that isn't crossed out.
+pub fn Entry.settled(self) -> Lettuce? {
+  claim if result is some(only) {
+    every lettuce: Lettuce { @allows(lettuce) == (lettuce == only) }
+  }
+
+  open = @open()
+  if open.size == 1 { open[0] } else { none }
+}
+
+pub fn Entry.pick(edit self, lettuce: Lettuce) {
+  @picked = lettuce
+  @crossed.retain(other => other != lettuce)
+}
+
+pub fn Entry.cross_out(edit self, lettuce: Lettuce) {
+  if @picked == lettuce { @picked = none }
+  if not @crossed.has(lettuce) { @crossed.push(lettuce) }
+}
+
+pub fn Entry.toggle_pick(edit self, lettuce: Lettuce) {
+  if @picked == lettuce { @picked = none } else { @pick(lettuce) }
+}
+
+pub fn Entry.toggle_cross(edit self, lettuce: Lettuce) {
+  if @crossed.has(lettuce) {
+    @crossed.retain(other => other != lettuce)
+  } else {
+    @cross_out(lettuce)
+  }
+}
+
+pub fn Diary.blank(days: Day) -> Diary { Diary { entries: List.filled(days, Entry {}) } }
+
+pub fn Diary.options(self) -> Options { @entries.map(entry => entry.open()) }
+
+// The trail from day 1, as far as it's settled without a gap.
+pub fn Diary.trail(self) -> List<Lettuce> {
+  claim result.size <= @entries.size
+  claim every i in 0..result.size { @entries[i].settled() == result[i] }
+  claim result.size == @entries.size or @entries[result.size].settled() is none
+
+  var trail = List<Lettuce>()
+  for entry in @entries { trail.push(entry.settled() else break) }
+  trail
+}
+
+pub fn Diary.settled_days(self) -> Int { @entries.count(entry => entry.settled() is not none) }
