@@ -44,6 +44,15 @@ pub fn resting_place(trail: [Lettuce], day: Day) -> Point {
   if day == 0 { flowerpot() } else { resting_place(trail, day - 1).halfway_to(trail[day - 1]) }
 }
 
+// Where the snail rests on a day says nothing about the days after it.
+pub proof fn later_days_leave_no_trace(one: [Lettuce], other: [Lettuce], day: Day) {
+  require day <= one.size and day <= other.size
+  require every i in 0..day { one[i] == other[i] }
+  claim resting_place(one, day) == resting_place(other, day)
+
+  if day > 0 { later_days_leave_no_trace(one, other, day - 1) }
+}
+
 // Writes a fraction in its lowest terms, such as "3/8", "−1/2" or "1".
 pub fn fraction(numerator: Int, denominator: Int) -> Text {
   require denominator > 0

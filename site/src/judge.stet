@@ -1,0 +1,89 @@
+// What the page may tell a player about their diary: that it's solved, that it clashes with a
+// sighting, or where to look next.
+import ./deduce { allows, has_room, ruled_out }
+import ./diary { Diary }
+import ./garden { Day, Lettuce, later_days_leave_no_trace }
+import ./puzzle { Puzzle }
+import ./sighting { Sighting, fits }
+
+pub type Standing = open | agrees | clashes
+
+// A sighting, by its place in the puzzle's list, rules out these lettuces on a day.
+pub data Step { sighting: Size, day: Day, ruled_out: List<Lettuce> }
+
+pub type Hint = mistake(Day) | step(Step)
+
+// The diary has ruled out no day's true lettuce.
+pub spec fn is_faultless(diary: Diary, answer: [Lettuce]) -> Bool {
+  diary.entries.size == answer.size
+    and every i in 0..answer.size { diary.entries[i].allows(answer[i]) }
+}
+
+pub fn is_solved(puzzle: Puzzle, diary: Diary) -> Bool {
+  require diary.entries.size == puzzle.answer.size
+  claim result
+    == every i in 0..puzzle.answer.size { diary.entries[i].settled() == puzzle.answer[i] }
+
+  diary.trail() == puzzle.answer
+}
+
+// This goes by the sighting and the diary alone, so it gives nothing of the answer away.
+pub fn standing(sighting: Sighting, diary: Diary) -> Standing {
+  require sighting.day <= diary.entries.size
+
+  // A player who has made no mistake is never told of one.
+  claim every answer: List<Lettuce> {
+    if fits(sighting, answer) and is_faultless(diary, answer) { result != :clashes }
+  }
+
+  trail = diary.trail()
+  if trail.size >= sighting.day {
+    prove every answer: List<Lettuce> {
+      if is_faultless(diary, answer) { fits(sighting, answer) == fits(sighting, trail) }
+    } by {
+      later_days_leave_no_trace(trail, answer, sighting.day)
+    }
+
+    return if sighting.is_true_of(trail) { :agrees } else { :clashes }
+  }
+
+  if not has_room(sighting, diary.options()) { return :clashes }
+  its_days = diary.entries[sighting.first_day() - 1..sighting.day]
+  if its_days.all(entry => entry.settled() is not none) { :agrees } else { :open }
+}
+
+// Points out the first mistake, or else the next deduction. It's none once the puzzle is solved.
+pub fn hint(puzzle: Puzzle, diary: Diary) -> Hint? {
+  require diary.entries.size == puzzle.answer.size
+  claim (result is some(:mistake(_))) == not is_faultless(diary, puzzle.answer)
+  claim if result is some(:mistake(day)) {
+    not diary.entries[day - 1].allows(puzzle.answer[day - 1])
+  }
+
+  // Following a hint never crosses out the true lettuce.
+  claim if result is some(:step(step)) { not step.ruled_out.has(puzzle.answer[step.day - 1]) }
+
+  for i, entry in diary.entries {
+    if not entry.allows(puzzle.answer[i]) { return :mistake(i + 1) }
+  }
+
+  :step(try easiest_step(puzzle, diary))
+}
+
+// Larger quarters are easier to see, so this tries every sighting's own day before the day before.
+fn easiest_step(puzzle: Puzzle, diary: Diary) -> Step? {
+  proved require is_faultless(diary, puzzle.answer)
+  claim if result is some(step) { not step.ruled_out.has(puzzle.answer[step.day - 1]) }
+
+  options = diary.options()
+  for days_back in 0..puzzle.days() {
+    for i, sighting in puzzle.sightings {
+      if days_back >= sighting.depth { continue }
+      day = sighting.day - days_back
+      wrong = ruled_out(sighting, options, day)
+      if not wrong.is_empty() { return Step { sighting: i, day, ruled_out: wrong } }
+    }
+  }
+
+  none
+}

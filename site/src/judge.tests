@@ -1,0 +1,51 @@
+import ./catalog { PuzzleId }
+import ./diary { Entry }
+import ./sighting { between }
+
+fn picking(trail: [Lettuce]) -> Diary { Diary { entries: trail.map(it => Entry { picked: it }) } }
+
+test "hints finish any puzzle, from any right marks" (id: PuzzleId, marks: List<(u8, Lettuce)>) {
+  set_time_limit(120s)
+  puzzle = id.puzzle()
+  var diary = Diary.blank(puzzle.days())
+  for (at, lettuce) in marks {
+    i = Int(at) % puzzle.days()
+    if lettuce == puzzle.answer[i] {
+      diary.entries[i].pick(lettuce)
+    } else {
+      diary.entries[i].cross_out(lettuce)
+    }
+  }
+
+  while hint(puzzle, diary) is some(:step(step)) {
+    for lettuce in step.ruled_out { diary.entries[step.day - 1].cross_out(lettuce) }
+  }
+
+  expect is_solved(puzzle, diary)
+  expect puzzle.sightings.all(sighting => standing(sighting, diary) == :agrees)
+}
+
+test "a full diary with one wrong day clashes with some sighting, and the hint names that day" {
+  puzzle = PuzzleId.garden(:fortnight, 1).puzzle()
+  (day, lettuce) = (each(1..=14), each(Lettuce.all))
+  if puzzle.answer[day - 1] == lettuce { return }
+
+  var diary = picking(puzzle.answer)
+  diary.entries[day - 1].pick(lettuce)
+  expect not is_solved(puzzle, diary)
+  expect puzzle.sightings.any(sighting => standing(sighting, diary) == :clashes)
+  expect hint(puzzle, diary) == :mistake(day)
+}
+
+test "the first hint is about a sighting's largest quarters" {
+  step = Step { sighting: 0, day: 3, ruled_out: [:iceberg, :butterhead] }
+  expect hint(PuzzleId.lesson(:stripes).puzzle(), Diary.blank(3)) == :step(step)
+}
+
+test "a band that cuts the snail's square is judged by the snail's exact place, once that's known" {
+  band = between(2, 1, :sum, 0, 2)
+  expect standing(band, Diary.blank(2)) == :open
+  expect standing(band, Diary { entries: [Entry {}, Entry { picked: :romaine }] }) == :agrees
+  expect standing(band, picking([:lollo, :romaine])) == :agrees
+  expect standing(band, picking([:iceberg, :romaine])) == :clashes
+}
