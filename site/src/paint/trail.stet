@@ -1,0 +1,85 @@
+// The snail on its trail, inside the nested quarters that record where it has been.
+import browser
+import math { tau }
+import ../garden { Lettuce, resting_place }
+import ../quarters { square_at, whole_garden }
+import ./brush { Brush, color_of, cream }
+import ./plane { Patch, Pixel, Spot, corner_of, patch_of, spot_of, whole_plot }
+import ./scenery
+import ./snail { flowerpot, snail }
+
+// Any deeper quarter would be hidden under the snail.
+const most_quarters = 4
+
+// `crawled` is how many days of the trail have gone by, and has a fraction while the snail moves.
+pub fn paint_trail(brush: Brush, trail: [Lettuce], crawled: F64) {
+  day = crawled.ceil().to_int_clamped(0, trail.size)
+  share = ease(crawled - F64(day - 1))
+
+  brush.within_plot(() => {
+    scenery.lawn(brush)
+    brush.faded(0.5, () => scenery.paths(brush, whole_plot, 2.0))
+    quarters(brush, trail[..day], share)
+  })
+
+  scenery.border(brush, whole_garden)
+  slime(brush, trail[..day], share)
+}
+
+fn ease(share: F64) -> F64 { share * share * (3.0 - 2.0 * share) }
+
+// Crawling halfway to a corner shrinks the whole garden into that corner's quarter. So as the snail
+// moves, each quarter shrinks with it, and becomes the next smaller one.
+fn quarters(brush: Brush, trail: [Lettuce], share: F64) {
+  path = trail.reversed()
+  for level in 0..min(path.size, most_quarters) {
+    before = patch_of(square_at(path[1..level + 1]))
+    patch = before.toward(patch_of(square_at(path[..level + 1])), share)
+    brush.faded(if level == 0 { 3.0 * share } else { 1.0 }, () => {
+      quarter(brush, patch, path[level], trail.size - level, path.get(level + 1))
+    })
+  }
+}
+
+fn quarter(brush: Brush, patch: Patch, lettuce: Lettuce, day: Int, inner: Lettuce?) {
+  brush.trace(patch)
+  brush.fill(scenery.grass)
+  brush.fill(color_of(lettuce), opacity: 0.45)
+  brush.stroke(color_of(lettuce), 2.5)
+
+  // The label keeps to the corner that's farthest from the next quarter in.
+  width = brush.width_of(patch)
+  if width < 50.0 { return }
+  away = corner_of(inner else lettuce)
+  at = brush.pixel(patch.at(0.72 - 0.44 * away.x, 0.75 - 0.5 * away.y))
+  if width < 100.0 { return brush.tag("{day}", at, 13.0, color_of(lettuce)) }
+  brush.lettuce(lettuce, Pixel { x: at.x, y: at.y - width * 0.05 }, width * 0.12)
+  brush.tag(
+    "Day {day}",
+    Pixel { x: at.x, y: at.y + width * 0.1 },
+    11.0 + width / 50.0,
+    color_of(lettuce),
+  )
+}
+
+fn slime(brush: Brush, trail: [Lettuce], share: F64) {
+  var stops = List.filled_by(trail.size + 1, day => spot_of(resting_place(trail, day)))
+  flowerpot(brush, brush.pixel(stops[0]))
+  today = trail.last() else return snail(brush, brush.pixel(stops[0]), true)
+  stops[trail.size] = stops[trail.size - 1].toward(stops[trail.size], share)
+
+  here = brush.pixel(stops[trail.size])
+  brush.line(here, brush.pixel(corner_of(today)))
+  brush.stroke(color_of(today), 2.5, dashes: [1.0, 8.0])
+
+  for day in 1..=trail.size {
+    brush.faded(max(0.25, 1.0 - 0.15 * F64(trail.size - day)), () => {
+      brush.line(brush.pixel(stops[day - 1]), brush.pixel(stops[day]))
+      brush.stroke("rgb(235 250 255 / 0.35)", 9.0)
+      brush.stroke("rgb(255 255 255 / 0.85)", 2.5)
+    })
+  }
+
+  for day in 1..trail.size { brush.tag("{day}", brush.pixel(stops[day]), 12.0, cream) }
+  snail(brush, here, today.east == 1, stretch: 0.08 * (2.0 * tau * share).sin())
+}

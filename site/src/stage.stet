@@ -1,0 +1,79 @@
+// The canvas. It paints a scene, and animates from one scene to the next.
+import browser
+import ./garden { Lettuce }
+import ./paint/brush { Brush }
+import ./paint/plane { picture_size }
+import ./paint/scenery
+import ./paint/trail { paint_trail }
+
+// The canvas has this many of its own pixels to each of the picture's, to keep it sharp.
+const sharpness = 2.0
+
+const days_a_second = 1.3
+
+// `quarter_label` names the button that lies over each of the four quarters in view.
+pub view Stage(trail: List<Lettuce>, description: Str, quarter_label: Str, on.quarter: Lettuce) {
+  var brush: Brush? = none
+  var crawled = 0.0
+
+  task paint {
+    restart on trail, @brush is none
+
+    ready = @brush else return
+    goal = F64(trail.size)
+    if Window.matches_media("(prefers-reduced-motion: reduce)") { @crawled = goal }
+    @crawled = min(@crawled, goal)
+
+    var last_frame = await Window.next_frame()
+    loop {
+      scenery.hedge(ready)
+      paint_trail(ready, trail, @crawled)
+      if @crawled == goal { return }
+
+      now = await Window.next_frame()
+      seconds = min(now - last_frame, 50.0) / 1000.0
+      last_frame = now
+      @crawled = min(goal, @crawled + seconds * days_a_second * max(1.0, goal - @crawled))
+    }
+  }
+
+  <div class="stage">
+    <canvas
+      width={picture_size * sharpness}
+      height={picture_size * sharpness}
+      role="img"
+      aria-label={description}
+      on.mount={@brush = await brush_for(element)}
+    ></canvas>
+    <div class="plot">
+      for lettuce in Lettuce.all {
+        <button
+          class="plain"
+          aria-label="{quarter_label} {lettuce.title}"
+          on.click={on.quarter(lettuce)}
+        ></button>
+      }
+    </div>
+  </div>
+}
+
+fn brush_for(canvas: HTMLCanvasElement) -> Brush? {
+  pen = try canvas.get_context("2d")
+  pen.scale(sharpness, sharpness)
+  pen.line_join = :round
+
+  var pictures = List<HTMLImageElement?>()
+  for lettuce in Lettuce.all { pictures.push(await picture_of(lettuce)) }
+  Brush { pen, pictures }
+}
+
+fn picture_of(lettuce: Lettuce) -> HTMLImageElement? {
+  image = Image()
+  image.src = "/lettuces/{lettuce.name}.svg"
+  await image.decode() catch _ { return none }
+  image
+}
+
+pub view LettuceIcon(lettuce: Lettuce) {
+  <img class="lettuce" src="/lettuces/{lettuce.name}.svg" alt="" draggable="false"/>
+}
