@@ -1,0 +1,42 @@
+// The state of one puzzle while it's being played.
+import extra/undo
+import ./catalog { PuzzleId }
+import ./diary { Diary }
+import ./garden { Day, Lettuce }
+import ./judge
+
+pub type Tool = pick | cross
+
+pub helper game(id: PuzzleId) {
+  pub live puzzle = id.puzzle()
+  pub var diary = Diary.blank(@puzzle.days())
+  pub var tool = Tool.pick
+  pub var history = undo.History<Diary>.new()
+
+  pub live is_solved = judge.is_solved(@puzzle, @diary)
+  pub live is_blank = @diary == Diary.blank(@puzzle.days())
+
+  pub fn take_up(chosen: Tool) { @tool = chosen }
+
+  pub fn mark(day: Day, lettuce: Lettuce, using: Tool) {
+    write(it => match using {
+      :pick => it.entries[day - 1].toggle_pick(lettuce)
+      :cross => it.entries[day - 1].toggle_cross(lettuce)
+    })
+  }
+
+  pub fn start_over() { write(it => it = Diary.blank(it.entries.size)) }
+
+  pub fn undo() { @history.undo(edit @diary) }
+
+  pub fn redo() { @history.redo(edit @diary) }
+
+  // Every change to the diary goes through here, and is one step for Undo.
+  fn write(change: fn(edit Diary)) {
+    var changed = copy @diary
+    change(edit changed)
+    if changed == @diary { return }
+    @history.record(@diary)
+    @diary = changed
+  }
+}

@@ -1,0 +1,76 @@
+// The diary on the screen: a row for each day, and a column for each lettuce.
+import icons { Icon }
+import extra/data_table/cells { Cell }
+import ./game { game }
+import ./garden { Day, Lettuce }
+import ./stage { LettuceIcon }
+
+pub view Grid(game: game) {
+  // The grid is one stop for the Tab key, and the arrows move within it.
+  var cursor = Cell { line: 0, column: 0 }
+
+  fn move_cursor(event: KeyEvent) {
+    move = cells.move_for(event.key, event.ctrl or event.meta, false) else return
+    event.prevent_default()
+    @cursor = @cursor.after(move, Cell { line: game.puzzle.days() - 1, column: 3 }, 7)
+    Window.focus("cell-{@cursor.line + 1}-{@cursor.column}")
+  }
+
+  <table class="diary" aria-label="The snail’s diary">
+    <thead>
+      <tr>
+        <th scope="col">"Day"</th>
+        for lettuce in Lettuce.all {
+          <th scope="col">
+            <span class="corner {lettuce.name}" aria-hidden="true"></span>{lettuce.title}
+          </th>
+        }
+      </tr>
+    </thead>
+    <tbody>
+      for day in 1..=game.puzzle.days() {
+        <tr>
+          <th scope="row">"{day}"</th>
+          for column, lettuce in Lettuce.all key column {
+            <td>
+              <Mark
+                game={game}
+                day={day}
+                lettuce={lettuce}
+                id="cell-{day}-{column}"
+                tabindex={if @cursor == Cell { line: day - 1, column } { 0 } else { -1 }}
+                on.focus={@cursor = Cell { line: day - 1, column }}
+                on.keydown={move_cursor(event)}
+              />
+            </td>
+          }
+        </tr>
+      }
+    </tbody>
+  </table>
+}
+
+view Mark(game: game, day: Day, lettuce: Lettuce, ...button) {
+  live entry = game.diary.entries[day - 1]
+  live is_settled = @entry.settled() == lettuce
+  live is_crossed = @entry.crossed.has(lettuce)
+
+  <button
+    class="plain mark {lettuce.name}"
+    class.crossed={@is_crossed}
+    class.passed-over={not @entry.allows(lettuce)}
+    aria-label="Day {day}, {lettuce.title}"
+    aria-pressed={@is_settled}
+    aria-description={if @is_crossed { "Crossed out" }}
+    on.click={game.mark(day, lettuce, game.tool)}
+    on.contextmenu.prevent={game.mark(day, lettuce, :cross)}
+    on.keydown={
+      if event.key is "x" | "X" and not (event.ctrl or event.meta) {
+        game.mark(day, lettuce, :cross)
+      }
+    }
+    ...
+  >
+    if @is_crossed { <Icon name={icons.x}/> } else { <LettuceIcon lettuce={lettuce}/> }
+  </button>
+}

@@ -1,0 +1,7 @@
+.play { --around-stage: 11.5rem; padding-block: 0.6rem 1.5rem }
+
+header { grid-column: 1 / -1; display: flex; gap: 0.75rem; align-items: center }
+h1 { font-size: 1.5rem; line-height: 1.2 }
+.tally { margin-inline-start: auto; color: var(--muted-foreground); white-space: nowrap }
+
+.tools { display: flex; gap: 0.25rem; align-items: center }

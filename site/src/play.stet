@@ -1,0 +1,72 @@
+// The screen for one puzzle.
+import icons { Icon }
+import ./catalog { PuzzleId }
+import ./game { game }
+import ./grid { Grid }
+import ./stage { Stage }
+
+pub view Play(id: PuzzleId) {
+  live playing = game(id)
+
+  <title>"{id.title()} · Halfway to the Lettuce"</title>
+  <main class="screen play">
+    <header>
+      <a class="button ghost" href="/"><Icon name={icons.arrow_left}/>"All gardens"</a>
+      <h1>{id.title()}</h1>
+      <p class="tally">
+        if @playing.is_solved {
+          "Solved"
+        } else {
+          "{@playing.diary.settled_days()} of {@playing.puzzle.days()} days"
+        }
+      </p>
+    </header>
+    <section class="scene" aria-label="The garden">
+      <Stage trail={@playing.diary.trail()} description="Your trail" quarter_label="Look at"/>
+    </section>
+    <section class="side" aria-label="Your diary">
+      <Tools game={@playing}/>
+      <Grid game={@playing}/>
+    </section>
+  </main>
+}
+
+view Tools(game: game) {
+  <div class="tools">
+    <div class="segmented" role="group" aria-label="What a click does">
+      <button aria-pressed={game.tool == :pick} on.click={game.take_up(:pick)}>
+        <Icon name={icons.check}/>"Pick"
+      </button>
+      <button aria-pressed={game.tool == :cross} on.click={game.take_up(:cross)}>
+        <Icon name={icons.x}/>"Cross out"
+      </button>
+    </div>
+    <button
+      class="ghost icon end"
+      aria-label="Undo"
+      data-tip="Undo"
+      disabled={not game.history.can_undo()}
+      on.click={game.undo()}
+    >
+      <Icon name={icons.undo_2}/>
+    </button>
+    <button
+      class="ghost icon"
+      aria-label="Redo"
+      data-tip="Redo"
+      disabled={not game.history.can_redo()}
+      on.click={game.redo()}
+    >
+      <Icon name={icons.redo_2}/>
+    </button>
+    <button
+      class="ghost icon"
+      aria-label="Start over"
+      data-tip="Start over"
+      disabled={game.is_blank}
+      on.click={game.start_over()}
+    >
+      <Icon name={icons.eraser}/>
+    </button>
+  </div>
+}
