@@ -12,7 +12,7 @@
   --lamp-edge: light-dark(#b9860f, #e8c65a);
 }
 
-body { background: var(--paper) }
+html, body { background: var(--paper) }
 
 p, h1, h2 { margin: 0 }
 

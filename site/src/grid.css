@@ -1,4 +1,6 @@
 .diary {
+  --row-height: 2rem;
+
   display: table;
   width: 100%;
   margin: 0;
@@ -12,8 +14,31 @@
 th, td { height: auto; padding: 0; border: 0; background: none; text-align: center; vertical-align: middle }
 thead th { padding: 0.4rem 0 0.3rem; font-size: 0.72rem; vertical-align: bottom }
 tbody th, tbody td { border-top: 1px solid var(--rule) }
-tbody th { width: 3.25rem; font-size: 0.95rem; color: var(--foreground) }
+tbody th { position: relative; width: 3.5rem; padding-inline-start: 1rem; font-size: 0.95rem; color: var(--foreground) }
 td { width: 4.1rem; padding: 2px }
+
+thead th:first-child { padding-inline-start: 1rem }
+.seen { width: auto; padding-inline-start: 0.5rem; text-align: start }
+.seen div { display: flex; gap: 0.4rem }
+
+/* The days that the sighting speaks of are lit, and each has a square as large as its quarters. */
+.in-view { background: var(--lamp) }
+tbody tr:last-child > :first-child { border-end-start-radius: var(--radius) }
+tbody tr:last-child > :last-child { border-end-end-radius: var(--radius) }
+
+.size {
+  position: absolute;
+  top: 50%;
+  left: 0.95rem;
+  width: 18px;
+  aspect-ratio: 1;
+  translate: -50% -50%;
+  background: var(--lamp-edge);
+}
+
+.size-2 { width: 12px }
+.size-3 { width: 7px }
+.size-4 { width: 4px }
 
 .romaine { --leaf: #3fa653 }
 .iceberg { --leaf: #4fb4c9 }
@@ -39,7 +64,7 @@ td { width: 4.1rem; padding: 2px }
   display: grid;
   place-items: center;
   width: 100%;
-  height: var(--row-height, 2rem);
+  height: var(--row-height);
   min-height: 0;
   padding: 0;
   border-radius: 7px;

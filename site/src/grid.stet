@@ -1,11 +1,14 @@
 // The diary on the screen: a row for each day, and a column for each lettuce.
 import icons { Icon }
 import extra/data_table/cells { Cell }
+import ./chip { Chip }
 import ./game { game }
 import ./garden { Day, Lettuce }
+import ./judge
 import ./stage { LettuceIcon }
+import ./viewer { viewer }
 
-pub view Grid(game: game) {
+pub view Grid(game: game, viewer: viewer) {
   // The grid is one stop for the Tab key, and the arrows move within it.
   var cursor = Cell { line: 0, column: 0 }
 
@@ -25,12 +28,17 @@ pub view Grid(game: game) {
             <span class="corner {lettuce.name}" aria-hidden="true"></span>{lettuce.title}
           </th>
         }
+        <th scope="col" class="seen">"Sightings"</th>
       </tr>
     </thead>
     <tbody>
       for day in 1..=game.puzzle.days() {
-        <tr>
-          <th scope="row">"{day}"</th>
+        level = viewer.level_of(day)
+        <tr class.in-view={level is not none}>
+          <th scope="row">
+            if level is some(deep) { <span class="size size-{deep}" aria-hidden="true"></span> }
+            "{day}"
+          </th>
           for column, lettuce in Lettuce.all key column {
             <td>
               <Mark
@@ -44,10 +52,26 @@ pub view Grid(game: game) {
               />
             </td>
           }
+          <td class="seen"><Sightings game={game} viewer={viewer} day={day}/></td>
         </tr>
       }
     </tbody>
   </table>
+}
+
+view Sightings(game: game, viewer: viewer, day: Day) {
+  <div>
+    for index, sighting in game.puzzle.sightings key index {
+      if sighting.day != day { continue }
+      <Chip
+        sighting={sighting}
+        index={index}
+        standing={judge.standing(sighting, game.diary)}
+        aria-pressed={viewer.index == index}
+        on.click={viewer.look_at(index)}
+      />
+    }
+  </div>
 }
 
 view Mark(game: game, day: Day, lettuce: Lettuce, ...button) {

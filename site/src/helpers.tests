@@ -1,5 +1,5 @@
 // What the page tests share.
-import test_tabs { BrowserTab, css, open_blank_tab }
+import test_tabs { BrowserTab, TestColor, css, open_blank_tab }
 
 // With reduced motion, the canvas shows where each animation ends, and needs no frames to get
 // there.
@@ -32,3 +32,34 @@ pub fn row(tab: BrowserTab, day: Int) -> Text {
 }
 
 pub fn text_of(tab: BrowserTab, selector: Str) -> Text { tab.texts(css(selector)).join(" | ") }
+
+// The canvas's color at these shares of the way east and north across the plot.
+pub fn color_at(tab: BrowserTab, east: F64, north: F64) -> TestColor {
+  width = tab.bounding_box(css("canvas")).width
+  tab.color_at(css("canvas"), (0.08 + 0.84 * east) * width, (0.92 - 0.84 * north) * width)
+}
+
+// Reads the plot as a grid, from north to south. A square that's filled in with a lettuce's color
+// has that lettuce's initial, and any other is a dot.
+pub fn filled_squares(tab: BrowserTab, across: Int) -> List<Text> {
+  List.filled_by(
+    across,
+    line => List
+      .filled_by(across, column => {
+        color =
+          color_at(tab, (F64(column) + 0.5) / F64(across), 1.0 - (F64(line) + 0.2) / F64(across))
+        if color.r > 210 and color.g < 170 {
+          "l"
+        } else if color.g < 190 {
+          "."
+        } else if color.r > 210 {
+          "b"
+        } else if color.b > 190 {
+          "i"
+        } else {
+          "r"
+        }
+      })
+      .join(""),
+  )
+}

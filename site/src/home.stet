@@ -12,7 +12,7 @@ pub view Home() {
   <main class="screen home">
     <section class="scene" aria-label="Lead the snail">
       <Stage
-        trail={@trail}
+        scene={:trail(@trail)}
         description="The garden, with the snail at {@place}"
         quarter_label="Tempt the snail with"
         on.quarter={if @trail.size < max_days { @trail.push(value) }}

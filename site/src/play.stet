@@ -3,10 +3,12 @@ import icons { Icon }
 import ./catalog { PuzzleId }
 import ./game { game }
 import ./grid { Grid }
-import ./stage { Stage }
+import ./scope { Scope }
+import ./viewer { viewer }
 
 pub view Play(id: PuzzleId) {
   live playing = game(id)
+  live looking = viewer(@playing.puzzle.sightings, @playing.diary.options())
 
   <title>"{id.title()} · Halfway to the Lettuce"</title>
   <main class="screen play">
@@ -22,11 +24,11 @@ pub view Play(id: PuzzleId) {
       </p>
     </header>
     <section class="scene" aria-label="The garden">
-      <Stage trail={@playing.diary.trail()} description="Your trail" quarter_label="Look at"/>
+      <Scope game={@playing} viewer={@looking}/>
     </section>
     <section class="side" aria-label="Your diary">
       <Tools game={@playing}/>
-      <Grid game={@playing}/>
+      <Grid game={@playing} viewer={@looking}/>
     </section>
   </main>
 }

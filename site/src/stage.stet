@@ -3,37 +3,32 @@ import browser
 import ./garden { Lettuce }
 import ./paint/brush { Brush }
 import ./paint/plane { picture_size }
-import ./paint/scenery
-import ./paint/trail { paint_trail }
+import ./paint/scene { Pose, Scene }
 
 // The canvas has this many of its own pixels to each of the picture's, to keep it sharp.
 const sharpness = 2.0
 
-const days_a_second = 1.3
-
 // `quarter_label` names the button that lies over each of the four quarters in view.
-pub view Stage(trail: List<Lettuce>, description: Str, quarter_label: Str, on.quarter: Lettuce) {
+pub view Stage(scene: Scene, description: Str, quarter_label: Str, on.quarter: Lettuce) {
   var brush: Brush? = none
-  var crawled = 0.0
+  var pose = Pose {}
 
+  // It only asks for frames while something is moving.
   task paint {
-    restart on trail, @brush is none
+    restart on scene, @brush is none
 
     ready = @brush else return
-    goal = F64(trail.size)
-    if Window.matches_media("(prefers-reduced-motion: reduce)") { @crawled = goal }
-    @crawled = min(@crawled, goal)
+    goal = scene.pose()
+    if Window.matches_media("(prefers-reduced-motion: reduce)") { @pose = goal }
+    scene.paint(ready, @pose)
+    if @pose == goal { return }
 
     var last_frame = await Window.next_frame()
-    loop {
-      scenery.hedge(ready)
-      paint_trail(ready, trail, @crawled)
-      if @crawled == goal { return }
-
+    while @pose != goal {
       now = await Window.next_frame()
-      seconds = min(now - last_frame, 50.0) / 1000.0
+      @pose = @pose.toward(goal, min(now - last_frame, 100.0) / 1000.0)
       last_frame = now
-      @crawled = min(goal, @crawled + seconds * days_a_second * max(1.0, goal - @crawled))
+      scene.paint(ready, @pose)
     }
   }
 

@@ -1,0 +1,110 @@
+// A sighting by night, lit as if by a lantern, with the nested quarters planted out under it.
+import browser
+import ../tiling { Tile }
+import ../quarters { Square }
+import ../sighting { Sighting }
+import ./brush { Brush, color_of }
+import ./outline { outline }
+import ./plane { Pixel, patch_of, picture_size, plot_size, whole_plot }
+import ./scenery
+
+const soil = "#6b4a35"
+const lamplight = "#ffeb8a"
+
+// `shown` is the square that the camera is on, or on its way to.
+pub data Lens { sighting: Sighting, tiles: List<Tile>, shown: Square }
+
+pub fn paint_lens(brush: Brush, lens: Lens) {
+  last_day = lens.sighting.first_day()
+  hopeful = lens.tiles.filter(tile => tile.is_open and tile.is_lit)
+
+  brush.within_plot(() => {
+    ground(brush, lens.tiles, last_day)
+    light(brush, lens.sighting)
+    for tile in hopeful { frame(brush, tile, tile.day == last_day) }
+    for tile in lens.tiles { plant(brush, tile, tile.day == last_day) }
+  })
+
+  scenery.border(brush, lens.shown)
+}
+
+// Quarters that the diary has ruled out are bare soil. Larger quarters have wider paths.
+fn ground(brush: Brush, tiles: [Tile], last_day: Int) {
+  scenery.lawn(brush)
+  for tile in tiles {
+    if tile.is_open { continue }
+    brush.trace(patch_of(tile.square))
+    brush.fill(soil)
+  }
+
+  divided = tiles.filter(tile => tile.day > last_day).map(tile => patch_of(tile.square))
+  for patch in divided + [whole_plot] {
+    width = min(brush.width_of(patch), plot_size)
+    brush.faded(0.3 + width / 300.0, () => scenery.paths(brush, patch, width / 90.0))
+  }
+}
+
+// Darkens all of the garden but the sighting.
+pub fn light(brush: Brush, sighting: Sighting, darkness: F64 = 0.55) {
+  trace_outline(brush, sighting)
+  brush.fill(lamplight, opacity: 0.25)
+  brush.pen.rect(0, 0, picture_size, picture_size)
+  brush.fill("#0a1a22", opacity: darkness)
+
+  trace_outline(brush, sighting)
+  brush.stroke("rgb(255 235 138 / 0.3)", 9.0)
+  brush.stroke(lamplight, 2.5)
+}
+
+fn trace_outline(brush: Brush, sighting: Sighting) {
+  brush.pen.begin_path()
+  for spot in outline(sighting) {
+    at = brush.pixel(spot)
+    brush.pen.line_to(at.x, at.y)
+  }
+
+  brush.pen.close_path()
+}
+
+// Marks out a quarter that could hold the snail. The smallest ones are filled in.
+fn frame(brush: Brush, tile: Tile, is_smallest: Bool) {
+  patch = patch_of(tile.square)
+  width = brush.width_of(patch)
+  if is_smallest {
+    brush.trace(patch, inset: width * 0.08)
+    brush.fill(color_of(tile.lettuce), opacity: 0.85)
+  } else if width > 100.0 {
+    // Smaller frames sit further in, so that one doesn't hide another along a shared edge.
+    brush.trace(patch, inset: 1.5 + 700.0 / width)
+    brush.faded(width / 200.0, () => brush.stroke(color_of(tile.lettuce), min(width / 85.0, 3.0)))
+  }
+}
+
+// Lettuces grow in the middle of the four quarters in view, and of the smallest ones that could
+// hold the snail. The quarters in between show theirs once they're zoomed into.
+fn plant(brush: Brush, tile: Tile, is_smallest: Bool) {
+  patch = patch_of(tile.square)
+  width = brush.width_of(patch)
+  opacity = if not tile.is_lit {
+    0.35 * prominence(width)
+  } else if is_smallest {
+    1.0
+  } else {
+    prominence(width)
+  }
+
+  if not tile.is_open or opacity == 0.0 { return }
+
+  middle = brush.pixel(patch.at(0.5, 0.5))
+  radius = (if is_smallest { 1.6 } else { 1.4 }) * width.sqrt()
+  brush.faded(opacity, () => {
+    brush.lettuce(tile.lettuce, middle, radius)
+    below = Pixel { x: middle.x, y: middle.y + radius + 6.0 }
+    if width > 100.0 {
+      brush.tag("Day {tile.day}", below, min(width / 11.0, 14.0), color_of(tile.lettuce))
+    }
+  })
+}
+
+// This is 1 for a quarter of the plot, and falls to 0 at half that width and at twice it.
+fn prominence(width: F64) -> F64 { max(0.0, 1.0 - (2.0 * width / plot_size).log2().abs()) }

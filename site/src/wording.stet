@@ -1,0 +1,34 @@
+// Sightings in words.
+import ./garden { fraction }
+import ./quarters { side }
+import ./sighting { Sighting, Strip }
+
+// A puzzle has at most twelve sightings, and each has a witness of its own.
+const witnesses: List<Text> = [
+  "Robin", "Toad", "Owl", "Mole", "Wren", "Fox", "Bee", "Cat", "Newt", "Moth", "Hare", "Vole",
+]
+
+pub fn witness(index: Size) -> Text { witnesses[index] }
+
+// Such as "Owl’s stripe".
+pub fn name_of(sighting: Sighting, index: Size) -> Text {
+  "{witness(index)}’s {sighting.shape().name}"
+}
+
+pub fn bounds(sighting: Sighting) -> Text { sighting.strips.map(bounds_of_strip).join(", ") }
+
+fn bounds_of_strip(strip: Strip) -> Text {
+  span = "{fraction(strip.low, side)} to {fraction(strip.high, side)}"
+  match strip.measure {
+    :eastward => "{span} east"
+    :northward => "{span} north"
+    :sum => "east + north from {span}"
+    :difference => "east − north from {span}"
+  }
+}
+
+test "a sighting's edges are given as exact fractions" {
+  expect bounds(sighting.bed(3, 3, (5, 6), (0, 4))) == "5/8 to 3/4 east, 0 to 1/2 north"
+  expect bounds(sighting.between(3, 3, :sum, 7, 9)) == "east + north from 7/8 to 9/8"
+  expect bounds(sighting.between(3, 2, :difference, -1, 0)) == "east − north from −1/4 to 0"
+}
