@@ -25,6 +25,11 @@ pub helper game(id: PuzzleId) {
     })
   }
 
+  // Picks the first lettuce of `path` for `day`, the next for the day before, and so on.
+  pub fn pick_back_from(day: Day, path: [Lettuce]) {
+    write(it => for i, lettuce in path { it.entries[day - i - 1].pick(lettuce) })
+  }
+
   pub fn start_over() { write(it => it = Diary.blank(it.entries.size)) }
 
   pub fn undo() { @history.undo(edit @diary) }

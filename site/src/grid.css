@@ -76,6 +76,7 @@ tbody tr:last-child > :last-child { border-end-end-radius: var(--radius) }
 .mark :global(.lettuce) { opacity: 0.6; scale: 0.75; pointer-events: none; transition: scale 0.15s, opacity 0.15s }
 .mark:hover { background: color-mix(in srgb, var(--leaf) 16%, transparent) }
 .mark.passed-over :global(.lettuce) { opacity: 0.14; filter: grayscale(1) }
+.mark.pointed { outline: 2px dashed var(--foreground); outline-offset: -2px }
 .mark.crossed { color: var(--muted-foreground) }
 
 .mark[aria-pressed="true"] {

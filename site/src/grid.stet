@@ -48,7 +48,10 @@ pub view Grid(game: game, viewer: viewer) {
                 id="cell-{day}-{column}"
                 tabindex={if @cursor == Cell { line: day - 1, column } { 0 } else { -1 }}
                 on.focus={@cursor = Cell { line: day - 1, column }}
+                class.pointed={viewer.is_pointed_at(day, lettuce)}
                 on.keydown={move_cursor(event)}
+                on.pointerenter={if not event.touch { viewer.ring((day, lettuce)) }}
+                on.pointerleave={viewer.ring(none)}
               />
             </td>
           }

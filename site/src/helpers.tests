@@ -63,3 +63,8 @@ pub fn filled_squares(tab: BrowserTab, across: Int) -> List<Text> {
       .join(""),
   )
 }
+
+pub fn point_at(tab: BrowserTab, east: F64, north: F64) {
+  width = tab.bounding_box(css("canvas")).width
+  tab.point_at(css(".stage"), (0.08 + 0.84 * east) * width, (0.92 - 0.84 * north) * width)
+}

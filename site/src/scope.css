@@ -1,2 +1,11 @@
 .testimony { display: grid; line-height: 1.35 }
 .testimony b { font-size: 1.05rem }
+
+.crumbs { display: flex; flex-direction: row; gap: 0.3rem; align-items: center; min-width: 0 }
+.crumbs button { flex: none }
+.crumbs .muted { margin-inline-start: 0.4rem }
+.crumb { gap: 0.3rem; padding-inline: 0.35rem 0.55rem }
+.crumb :global(.lettuce) { width: 1.3rem; height: 1.3rem }
+
+/* A quarter that's only pointed at. */
+.crumb:disabled { opacity: 1; background: none; outline: 1px dashed var(--muted-foreground); outline-offset: -1px }

@@ -1,7 +1,8 @@
 // The garden's half of a puzzle's screen: what the witness said, and the picture of it.
+import icons { Icon }
 import ./game { game }
 import ./judge
-import ./stage { Stage }
+import ./stage { LettuceIcon, Stage }
 import ./viewer { viewer }
 import ./wording
 
@@ -16,5 +17,45 @@ pub view Scope(game: game, viewer: viewer) {
       <span class="muted">{wording.bounds(viewer.sighting)}</span>
     }
   </p>
-  <Stage scene={viewer.scene} description={@said} quarter_label="Zoom toward"/>
+  <Stage
+    scene={viewer.scene}
+    description={@said}
+    quarter_label="Zoom toward"
+    on.quarter={viewer.zoom_in(value)}
+    on.point={viewer.point_at(value)}
+  />
+  <div class="under-stage">
+    <Crumbs viewer={viewer}/>
+    if not viewer.zoom.is_empty() {
+      <button class="small" on.click={game.pick_back_from(viewer.sighting.day, viewer.zoom)}>
+        <Icon name={icons.pencil}/>"Write in"
+      </button>
+    }
+  </div>
+}
+
+// The quarters that have been zoomed into, and after them the ones under the pointer.
+view Crumbs(viewer: viewer) {
+  <nav class="crumbs" aria-label="Zoom">
+    <button
+      class="small"
+      aria-label="Zoom out to the garden"
+      disabled={viewer.zoom.is_empty()}
+      on.click={viewer.zoom_out_to(0)}
+    >
+      <Icon name={icons.zoom_out}/><span class="wide-only">"Garden"</span>
+    </button>
+    for i, lettuce in viewer.path key i {
+      day = viewer.sighting.day - i
+      <button
+        class="small crumb"
+        aria-label="{lettuce.title} on day {day}"
+        disabled={i >= viewer.zoom.size}
+        on.click={viewer.zoom_out_to(i + 1)}
+      >
+        <LettuceIcon lettuce={lettuce}/><span><span class="wide-only">"Day "</span>"{day}"</span>
+      </button>
+    }
+    if viewer.path.is_empty() { <span class="muted">"Click a quarter to zoom in."</span> }
+  </nav>
 }

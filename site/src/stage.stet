@@ -2,14 +2,20 @@
 import browser
 import ./garden { Lettuce }
 import ./paint/brush { Brush }
-import ./paint/plane { picture_size }
+import ./paint/plane { Pixel, Spot, picture_size, spot_under }
 import ./paint/scene { Pose, Scene }
 
 // The canvas has this many of its own pixels to each of the picture's, to keep it sharp.
 const sharpness = 2.0
 
 // `quarter_label` names the button that lies over each of the four quarters in view.
-pub view Stage(scene: Scene, description: Str, quarter_label: Str, on.quarter: Lettuce) {
+pub view Stage(
+  scene: Scene,
+  description: Str,
+  quarter_label: Str,
+  on.quarter: Lettuce,
+  on.point: Spot?,
+) {
   var brush: Brush? = none
   var pose = Pose {}
 
@@ -32,7 +38,7 @@ pub view Stage(scene: Scene, description: Str, quarter_label: Str, on.quarter: L
     }
   }
 
-  <div class="stage">
+  <div class="stage" on.pointermove={on.point(spot_at(event))} on.pointerleave={on.point(none)}>
     <canvas
       width={picture_size * sharpness}
       height={picture_size * sharpness}
@@ -50,6 +56,13 @@ pub view Stage(scene: Scene, description: Str, quarter_label: Str, on.quarter: L
       }
     </div>
   </div>
+}
+
+// A finger points at nothing, since it would leave its last place ringed when it lifts.
+fn spot_at(event: PointerEvent) -> Spot? {
+  if event.touch { return none }
+  scale = picture_size / event.width
+  spot_under(Pixel { x: event.x * scale, y: event.y * scale })
 }
 
 fn brush_for(canvas: HTMLCanvasElement) -> Brush? {

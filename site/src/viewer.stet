@@ -1,23 +1,67 @@
 // The state of what the player is looking at in the garden.
 import ./deduce { Options }
-import ./garden { Day }
-import ./tiling { tiles }
+import ./garden { Day, Lettuce }
 import ./paint/lantern { Lens }
+import ./paint/plane { Spot }
 import ./paint/scene { Scene }
-import ./quarters { whole_garden }
+import ./quarters { Square, square_at }
 import ./sighting { Sighting }
+import ./tiling { tiles }
 
 pub helper viewer(sightings: List<Sighting>, options: Options) {
   pub var index: Size = 0
 
+  // The quarters that have been zoomed into, from the largest down.
+  pub var zoom = List<Lettuce>()
+
+  // Where the pointer is, if it's over the plot, or over a cell of the diary.
+  var spot: Spot? = none
+  var cell: (Day, Lettuce)? = none
+
   pub live sighting = sightings[@index]
+
+  // The zoom, followed by the quarters under the pointer.
+  pub live path = @zoom + (@spot.map(it => it.quarters(@sighting.depth - @zoom.size)) else [])
+
   live quarters = tiles(@sighting, options)
-  pub live scene = Scene.lens(Lens { sighting: @sighting, tiles: @quarters, shown: whole_garden })
+
+  pub live scene = Scene.lens(Lens {
+    sighting: @sighting,
+    tiles: @quarters,
+    shown: square_at(@zoom),
+    ringed: ringed(),
+  })
+
+  fn ringed() -> List<Square> {
+    var squares =
+      @quarters.filter(tile => @cell == (tile.day, tile.lettuce)).map(tile => tile.square)
+    for level in @zoom.size..@path.size { squares.push(square_at(@path[..=level])) }
+    squares
+  }
 
   // How many quarters deep a day is in the sighting, from 1 for its own day, if it's there at all.
   pub fn level_of(day: Day) -> Int? {
     if @sighting.first_day() <= day <= @sighting.day { @sighting.day - day + 1 } else { none }
   }
 
-  pub fn look_at(chosen: Size) { @index = chosen }
+  pub fn is_pointed_at(day: Day, lettuce: Lettuce) -> Bool {
+    @path.get(@sighting.day - day) == lettuce
+  }
+
+  pub fn look_at(chosen: Size) {
+    @index = chosen
+    @zoom.clear()
+  }
+
+  // From the smallest square, there's nowhere to go but back to the whole garden.
+  pub fn zoom_in(lettuce: Lettuce) {
+    if @zoom.size < @sighting.depth { @zoom.push(lettuce) } else { @zoom.clear() }
+  }
+
+  pub fn zoom_out_to(levels: Size) { @zoom.truncate(levels) }
+
+  pub fn point_at(place: Spot?) { @spot = place }
+
+  // Rings every quarter that stands for a lettuce on a day.
+  pub fn ring(pointed: (Day, Lettuce)?) { @cell = pointed }
 }

@@ -11,25 +11,36 @@ import ./scenery
 const soil = "#6b4a35"
 const lamplight = "#ffeb8a"
 
-// `shown` is the square that the camera is on, or on its way to.
-pub data Lens { sighting: Sighting, tiles: List<Tile>, shown: Square }
+pub data Lens {
+  sighting: Sighting,
+  tiles: List<Tile>,
+  shown: Square,         // The camera is on this square, or on its way there.
+  ringed: List<Square>,  // These are being pointed at.
+}
 
 pub fn paint_lens(brush: Brush, lens: Lens) {
   last_day = lens.sighting.first_day()
-  hopeful = lens.tiles.filter(tile => tile.is_open and tile.is_lit)
+  larger = lens.tiles.filter(tile => tile.day > last_day)
+  smallest = lens.tiles.filter(tile => tile.day == last_day)
 
   brush.within_plot(() => {
-    ground(brush, lens.tiles, last_day)
+    ground(brush, lens.tiles, larger)
     light(brush, lens.sighting)
-    for tile in hopeful { frame(brush, tile, tile.day == last_day) }
-    for tile in lens.tiles { plant(brush, tile, tile.day == last_day) }
+    for tile in larger { frame(brush, tile) }
+    for tile in larger { plant(brush, tile, false) }
+
+    // The smallest squares are what the player reasons from, so no larger lettuce may hide them.
+    for tile in smallest { fill_in(brush, tile) }
+    edges(brush, lens.sighting)
+    for square in lens.ringed { ring(brush, square) }
+    for tile in smallest { plant(brush, tile, true) }
   })
 
   scenery.border(brush, lens.shown)
 }
 
 // Quarters that the diary has ruled out are bare soil. Larger quarters have wider paths.
-fn ground(brush: Brush, tiles: [Tile], last_day: Int) {
+fn ground(brush: Brush, tiles: [Tile], divided: [Tile]) {
   scenery.lawn(brush)
   for tile in tiles {
     if tile.is_open { continue }
@@ -37,8 +48,7 @@ fn ground(brush: Brush, tiles: [Tile], last_day: Int) {
     brush.fill(soil)
   }
 
-  divided = tiles.filter(tile => tile.day > last_day).map(tile => patch_of(tile.square))
-  for patch in divided + [whole_plot] {
+  for patch in divided.map(tile => patch_of(tile.square)) + [whole_plot] {
     width = min(brush.width_of(patch), plot_size)
     brush.faded(0.3 + width / 300.0, () => scenery.paths(brush, patch, width / 90.0))
   }
@@ -50,9 +60,11 @@ pub fn light(brush: Brush, sighting: Sighting, darkness: F64 = 0.55) {
   brush.fill(lamplight, opacity: 0.25)
   brush.pen.rect(0, 0, picture_size, picture_size)
   brush.fill("#0a1a22", opacity: darkness)
+}
 
+pub fn edges(brush: Brush, sighting: Sighting) {
   trace_outline(brush, sighting)
-  brush.stroke("rgb(255 235 138 / 0.3)", 9.0)
+  brush.stroke("rgb(60 45 10 / 0.6)", 5.0)
   brush.stroke(lamplight, 2.5)
 }
 
@@ -66,18 +78,29 @@ fn trace_outline(brush: Brush, sighting: Sighting) {
   brush.pen.close_path()
 }
 
-// Marks out a quarter that could hold the snail. The smallest ones are filled in.
-fn frame(brush: Brush, tile: Tile, is_smallest: Bool) {
+// Smaller frames sit further in, so that one doesn't hide another along a shared edge.
+fn frame(brush: Brush, tile: Tile) {
   patch = patch_of(tile.square)
   width = brush.width_of(patch)
-  if is_smallest {
-    brush.trace(patch, inset: width * 0.08)
-    brush.fill(color_of(tile.lettuce), opacity: 0.85)
-  } else if width > 100.0 {
-    // Smaller frames sit further in, so that one doesn't hide another along a shared edge.
-    brush.trace(patch, inset: 1.5 + 700.0 / width)
-    brush.faded(width / 200.0, () => brush.stroke(color_of(tile.lettuce), min(width / 85.0, 3.0)))
-  }
+  if not tile.is_open or not tile.is_lit or width < 100.0 { return }
+
+  brush.trace(patch, inset: 1.5 + 700.0 / width)
+  brush.faded(width / 200.0, () => brush.stroke(color_of(tile.lettuce), min(width / 85.0, 3.0)))
+}
+
+fn fill_in(brush: Brush, tile: Tile) {
+  if not tile.is_open or not tile.is_lit { return }
+
+  patch = patch_of(tile.square)
+  brush.trace(patch, inset: brush.width_of(patch) * 0.08)
+  brush.fill(color_of(tile.lettuce), opacity: 0.85)
+}
+
+fn ring(brush: Brush, square: Square) {
+  brush.trace(patch_of(square), inset: 1.0)
+  brush.fill("white", opacity: 0.1)
+  brush.stroke("rgb(10 26 34 / 0.55)", 5.0)
+  brush.stroke("white", 2.5)
 }
 
 // Lettuces grow in the middle of the four quarters in view, and of the smallest ones that could

@@ -48,6 +48,25 @@ pub fn Patch.at(self, east: F64, north: F64) -> Spot {
   Spot { x: @x + east * @size, y: @y + north * @size }
 }
 
+// The nested quarters of the whole plot that a spot lies in, from the largest down.
+pub fn Spot.quarters(self, count: Size) -> List<Lettuce> {
+  List.filled_by(count, level => {
+    across = F64(2 << level)
+    (east, north) = (
+      (@x * across).floor().to_int_clamped(0, 1 << 16) % 2,
+      (@y * across).floor().to_int_clamped(0, 1 << 16) % 2,
+    )
+    Lettuce.all.first_where(it => it.east == east and it.north == north)
+      else panic("every corner has a lettuce")
+  })
+}
+
+// The spot of the whole plot that's drawn at a pixel, or none if that's in the hedge.
+pub fn spot_under(pixel: Pixel) -> Spot? {
+  (x, y) = ((pixel.x - hedge_width) / plot_size, 1.0 - (pixel.y - hedge_width) / plot_size)
+  if 0.0 <= x < 1.0 and 0.0 <= y < 1.0 { Spot { x, y } } else { none }
+}
+
 // Where a spot is drawn when this patch fills the plot.
 pub fn Patch.pixel(self, spot: Spot) -> Pixel {
   Pixel {
