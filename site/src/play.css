@@ -5,3 +5,5 @@ h1 { font-size: 1.5rem; line-height: 1.2 }
 .tally { margin-inline-start: auto; color: var(--muted-foreground); white-space: nowrap }
 
 .tools { display: flex; gap: 0.25rem; align-items: center }
+
+.advice { padding: 0.7rem 0.9rem; border-radius: var(--radius); background: var(--lamp); font-size: 1rem }

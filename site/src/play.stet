@@ -1,6 +1,7 @@
 // The screen for one puzzle.
 import icons { Icon }
 import ./catalog { PuzzleId }
+import ./coach { Coach, give_hint }
 import ./game { game }
 import ./grid { Grid }
 import ./scope { Scope }
@@ -8,7 +9,7 @@ import ./viewer { viewer }
 
 pub view Play(id: PuzzleId) {
   live playing = game(id)
-  live looking = viewer(@playing.puzzle.sightings, @playing.diary.options())
+  live looking = viewer(@playing.puzzle.sightings, @playing.diary.options(), @playing.spelled_out)
 
   <title>"{id.title()} · Halfway to the Lettuce"</title>
   <main class="screen play">
@@ -27,13 +28,15 @@ pub view Play(id: PuzzleId) {
       <Scope game={@playing} viewer={@looking}/>
     </section>
     <section class="side" aria-label="Your diary">
-      <Tools game={@playing}/>
+      if id is :lesson(lesson) { <p class="advice">{lesson.advice()}</p> }
+      <Tools game={@playing} viewer={@looking}/>
       <Grid game={@playing} viewer={@looking}/>
+      <Coach game={@playing} viewer={@looking}/>
     </section>
   </main>
 }
 
-view Tools(game: game) {
+view Tools(game: game, viewer: viewer) {
   <div class="tools">
     <div class="segmented" role="group" aria-label="What a click does">
       <button aria-pressed={game.tool == :pick} on.click={game.take_up(:pick)}>
@@ -69,6 +72,9 @@ view Tools(game: game) {
       on.click={game.start_over()}
     >
       <Icon name={icons.eraser}/>
+    </button>
+    <button disabled={game.is_solved} on.click={give_hint(game, viewer)}>
+      <Icon name={icons.lightbulb}/>"Hint"
     </button>
   </div>
 }

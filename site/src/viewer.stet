@@ -1,14 +1,16 @@
 // The state of what the player is looking at in the garden.
 import ./deduce { Options }
 import ./garden { Day, Lettuce }
+import ./judge { Step }
 import ./paint/lantern { Lens }
 import ./paint/plane { Spot }
 import ./paint/scene { Scene }
 import ./quarters { Square, square_at }
 import ./sighting { Sighting }
-import ./tiling { tiles }
+import ./tiling { Tile, tiles }
 
-pub helper viewer(sightings: List<Sighting>, options: Options) {
+// `step` is a deduction that a hint is spelling out.
+pub helper viewer(sightings: List<Sighting>, options: Options, step: Step?) {
   pub var index: Size = 0
 
   // The quarters that have been zoomed into, from the largest down.
@@ -33,10 +35,18 @@ pub helper viewer(sightings: List<Sighting>, options: Options) {
   })
 
   fn ringed() -> List<Square> {
-    var squares =
-      @quarters.filter(tile => @cell == (tile.day, tile.lettuce)).map(tile => tile.square)
+    var squares = @quarters
+      .filter(tile => @cell == (tile.day, tile.lettuce) or is_hinted_at(tile))
+      .map(tile => tile.square)
     for level in @zoom.size..@path.size { squares.push(square_at(@path[..=level])) }
     squares
+  }
+
+  fn is_hinted_at(tile: Tile) -> Bool {
+    step is some(it)
+      and it.sighting == @index
+      and it.day == tile.day
+      and it.ruled_out.has(tile.lettuce)
   }
 
   // How many quarters deep a day is in the sighting, from 1 for its own day, if it's there at all.

@@ -1,5 +1,5 @@
-// Sightings in words.
-import ./garden { fraction }
+// Sightings and hints in words.
+import ./garden { Lettuce, fraction }
 import ./quarters { side }
 import ./sighting { Sighting, Strip }
 
@@ -25,6 +25,13 @@ fn bounds_of_strip(strip: Strip) -> Text {
     :sum => "east + north from {span}"
     :difference => "east − north from {span}"
   }
+}
+
+// Such as "Romaine, Iceberg or Lollo".
+pub fn either(lettuces: [Lettuce]) -> Text {
+  titles = lettuces.map(lettuce => Text(lettuce.title))
+  if titles.size < 2 { return titles.join("") }
+  "{titles[..titles.size - 1].join(", ")} or {titles[titles.size - 1]}"
 }
 
 test "a sighting's edges are given as exact fractions" {

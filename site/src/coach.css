@@ -1,0 +1,18 @@
+/* It's below the diary, so that the rows don't jump when it comes and goes. */
+.coach:has(p) {
+  position: sticky;
+  bottom: 0.5rem;
+  z-index: 2;
+  display: flex;
+  gap: 0.75rem;
+  align-items: center;
+  justify-content: space-between;
+  padding: 0.7rem 0.9rem;
+  border: 1px solid var(--lamp-edge);
+  border-radius: var(--radius);
+  background: var(--sheet);
+  box-shadow: 0 6px 18px -8px rgb(40 30 0 / 0.4);
+}
+
+.coach:focus { outline: none }
+.coach button { flex: none }

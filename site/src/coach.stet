@@ -1,0 +1,38 @@
+// The card under the diary that gives hints.
+import ./game { game }
+import ./judge { Step }
+import ./viewer { viewer }
+import ./wording
+
+// Asks for a hint, or for more of the same one, and turns to the sighting that it's about.
+pub fn give_hint(game: game, viewer: viewer) {
+  game.ask_for_hint()
+  if game.hint is some(:step(step)) { viewer.look_at(step.sighting) }
+}
+
+pub view Coach(game: game, viewer: viewer) {
+  <div class="coach" role="status" tabindex="-1">
+    match game.hint {
+      some(:mistake(day)) => {
+        <p>"Day {day} has a mistake: its true lettuce has been ruled out."</p>
+        <button on.click={game.follow_hint()}>"Clear day {day}"</button>
+      }
+      some(:step(step)) => <Deduction game={game} viewer={viewer} step={step}/>
+      none => {}
+    }
+  </div>
+}
+
+view Deduction(game: game, viewer: viewer, step: Step) {
+  live name = wording.name_of(game.puzzle.sightings[step.sighting], step.sighting)
+
+  if game.is_spelled_out {
+    <p>
+      "Day {step.day} can’t be {wording.either(step.ruled_out)}. Those quarters, outlined in white, hold none of the filled squares of {@name}."
+    </p>
+    <button on.click={game.follow_hint()}>"Cross out for me"</button>
+  } else {
+    <p>"{@name} has more to say about day {step.day}."</p>
+    <button on.click={give_hint(game, viewer)}>"Show me"</button>
+  }
+}

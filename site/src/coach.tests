@@ -1,0 +1,54 @@
+import test_tabs { css }
+import ./helpers { color_at, open_puzzle, row, text_of }
+
+with test_tabs
+
+test "a hint says where to look, then what's there, and only then marks the diary" {
+  tab = open_puzzle("lesson-2")
+  tab.click("Toad’s stripe on day 3")
+  tab.click("Hint")
+  expect text_of(tab, ".coach p") == "Robin’s stripe has more to say about day 3."
+  expect tab.attribute("Robin’s stripe on day 3", "aria-pressed") == "true"
+
+  (east, west) = (color_at(tab, 0.93, 0.57), color_at(tab, 0.07, 0.57))
+  tab.click("Show me")
+  expect tab.has_text(css(".coach p"), "Day 3 can’t be Iceberg or Butterhead.")
+  expect color_at(tab, 0.93, 0.57).r > east.r + 10 and color_at(tab, 0.07, 0.57) == west
+  expect row(tab, 3) == "...."
+
+  tab.click("Cross out for me")
+  expect row(tab, 3) == ".x.x" and text_of(tab, ".coach p") == ""
+}
+
+test "a hint points out a mistake before anything else, and can clear it" {
+  tab = open_puzzle("lesson-1")
+  tab.click("Day 3, Butterhead")
+  tab.right_click("Day 2, Romaine")
+  tab.click("Hint")
+  expect text_of(tab, ".coach p") == "Day 2 has a mistake: its true lettuce has been ruled out."
+  tab.click("Clear day 2")
+  expect row(tab, 2) == "...." and row(tab, 3) == "...O"
+}
+
+test "a hint goes when the diary changes, and the next one starts from the beginning" {
+  tab = open_puzzle("lesson-1")
+  tab.click("Day 1, Iceberg")
+  for _ in 0..2 { tab.click("Hint") }
+  expect tab.has_text(css(".coach p"), "Day 3 can’t be Romaine, Iceberg or Lollo.")
+  tab.click("Undo")
+  expect text_of(tab, ".coach p") == ""
+  tab.click("Hint")
+  expect text_of(tab, ".coach p") == "Robin’s bed has more to say about day 3."
+}
+
+test "hints alone finish a week" {
+  set_time_limit(120s)
+  tab = open_puzzle("week-1")
+  while tab.is_enabled("Hint") {
+    for button in ["Hint", "Show me", "Cross out for me"] { tab.click(button) }
+  }
+
+  expect text_of(tab, ".tally") == "Solved"
+  expect List.filled_by(7, i => row(tab, i + 1))
+    == ["Oxxx", "xxxO", "xxOx", "xOxx", "xxOx", "Oxxx", "Oxxx"]
+}
