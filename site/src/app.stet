@@ -1,6 +1,8 @@
 // Chooses the screen. A puzzle is named in the query, as in ?puzzle=week-12, so that the page needs
 // nothing from its host but to serve files.
+import browser
 import router
+import widgets/toasts
 import widgets/tooltips
 import ./catalog { PuzzleId }
 import ./home { Home }
@@ -8,7 +10,17 @@ import ./play { Play }
 
 live slug = router.query("puzzle") else ""
 
+task greet_screen {
+  restart on @slug
+
+  window.scroll_to(0, 0)
+  if not @slug.is_empty() and PuzzleId.parse(@slug) is none {
+    toasts.show("That link doesn’t name a puzzle. Pick one from the list.", kind: :warning)
+  }
+}
+
 view Page() {
   if PuzzleId.parse(@slug) is some(id) { <Play key={@slug} id={id}/> } else { <Home/> }
+  <toasts.ToastList/>
   <tooltips.Tooltips/>
 }

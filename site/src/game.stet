@@ -4,14 +4,16 @@ import ./catalog { PuzzleId }
 import ./diary { Diary, Entry }
 import ./garden { Day, Lettuce }
 import ./judge { Hint, Step }
+import ./progress
 
 pub type Tool = pick | cross
 
 pub helper game(id: PuzzleId) {
   pub live puzzle = id.puzzle()
-  pub var diary = Diary.blank(@puzzle.days())
+  pub live diary = progress.diary_of(id, @puzzle.days())
   pub var tool = Tool.pick
   pub var history = undo.History<Diary>.new()
+  var last_saved = @diary
 
   // A hint comes in two parts. It first says where to look, and then, if asked, what's there.
   pub var hint: Hint? = none
@@ -56,23 +58,36 @@ pub helper game(id: PuzzleId) {
     })
   }
 
-  // A hint is about the diary as it was, so it goes when that changes.
-  task forget_hint {
+  // A hint is about the diary as it was, so it goes when that changes. If another tab made the
+  // change, the history goes too, or Undo would erase that tab's work.
+  task follow_diary {
     restart on @diary
 
     @hint = none
+    if @diary != @last_saved { @history.clear() }
   }
 
-  pub fn undo() { @history.undo(edit @diary) }
+  pub fn undo() {
+    var earlier = copy @diary
+    if @history.undo(edit earlier) { save(earlier) }
+  }
 
-  pub fn redo() { @history.redo(edit @diary) }
+  pub fn redo() {
+    var later = copy @diary
+    if @history.redo(edit later) { save(later) }
+  }
 
-  // Every change to the diary goes through here, and is one step for Undo.
+  // Makes a change to the diary, as one step for Undo.
   fn write(change: fn(edit Diary)) {
     var changed = copy @diary
     change(edit changed)
     if changed == @diary { return }
     @history.record(@diary)
-    @diary = changed
+    save(changed)
+  }
+
+  fn save(changed: Diary) {
+    @last_saved = changed
+    progress.save(id, changed, judge.is_solved(@puzzle, changed))
   }
 }

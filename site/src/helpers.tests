@@ -68,3 +68,8 @@ pub fn point_at(tab: BrowserTab, east: F64, north: F64) {
   width = tab.bounding_box(css("canvas")).width
   tab.point_at(css(".stage"), (0.08 + 0.84 * east) * width, (0.92 - 0.84 * north) * width)
 }
+
+// Picks a lettuce for each day, from day 1.
+pub fn pick_all(tab: BrowserTab, titles: [Str]) {
+  for i, title in titles { tab.click("Day {i + 1}, {title}") }
+}

@@ -1,5 +1,6 @@
 // The first screen, where a visitor leads the snail by hand and sees the quarters nest.
 import ./garden { Lettuce, max_days, resting_place }
+import ./shelf { Shelf }
 import ./stage { LettuceIcon, Stage }
 
 // The list reads back this many days, which are the quarters that are large enough to see.
@@ -9,6 +10,7 @@ pub view Home() {
   var trail: List<Lettuce> = [:butterhead, :romaine, :iceberg]
   live place = resting_place(@trail, @trail.size).describe()
 
+  <title>"Halfway to the Lettuce"</title>
   <main class="screen home">
     <section class="scene" aria-label="Lead the snail">
       <Stage
@@ -33,6 +35,7 @@ pub view Home() {
         "Every day a snail crawls exactly halfway toward one of four lettuces. Where it rests gives away every choice that it has made."
       </p>
       <Reading trail={@trail}/>
+      <Shelf/>
     </section>
   </main>
 }

@@ -1,0 +1,73 @@
+import test_tabs { css }
+import ./helpers { open_puzzle, pick_all, row, text_of }
+
+with test_tabs
+
+test "each puzzle keeps its own diary, through a reload" {
+  tab = open_puzzle("lesson-1")
+  tab.click("Day 1, Lollo")
+  tab.right_click("Day 2, Iceberg")
+  tab.click("All gardens")
+  tab.click(css(".lessons a:nth-child(2)"))
+  expect row(tab, 1) == "...." and tab.is_disabled("Undo")
+
+  tab.visit("/?puzzle=lesson-1")
+  tab.reload()
+  expect row(tab, 1) == "..O." and row(tab, 2) == ".x.."
+}
+
+test "the first screen counts what's solved, and offers the first garden that isn't" {
+  tab = open_puzzle("stroll-1")
+  pick_all(tab, ["Butterhead", "Iceberg", "Romaine", "Iceberg", "Iceberg"])
+  tab.click("Start over")
+  tab.visit("/?puzzle=lesson-1")
+  pick_all(tab, ["Iceberg", "Romaine", "Butterhead"])
+  tab.visit("/?puzzle=week-1")
+  tab.click("Day 1, Romaine")
+
+  tab.click("All gardens")
+  expect text_of(tab, ".levels b") == "Stroll no. 2 | Week no. 1 | Ramble no. 1 | Fortnight no. 1"
+  expect tab.texts(css(".words small"))[..2] == ["1 solved", "Adds diagonal bands"]
+  expect text_of(tab, ".done + b") == "One small bed" and text_of(tab, ".next b") == "Two stripes"
+  tab.click(css(".levels a:first-child"))
+  expect tab.title() == "Stroll no. 2 · Halfway to the Lettuce"
+}
+
+test "two tabs share a diary, and Undo in one can't erase the other's work" {
+  (first, second) = (open_puzzle("lesson-1"), open_puzzle("lesson-1"))
+  first.click("Day 1, Lollo")
+  second.click("Day 2, Lollo")
+  expect row(first, 1) == "..O." and row(first, 2) == "..O."
+  expect first.is_disabled("Undo")
+
+  // Work on a different puzzle leaves the history alone.
+  first.visit("/?puzzle=lesson-2")
+  first.click("Day 3, Lollo")
+  second.click("Undo")
+  expect row(second, 1) == "..O." and row(second, 2) == "...." and row(first, 3) == "..O."
+}
+
+test "a damaged save leaves a blank diary that can be played" {
+  tab = open_puzzle("lesson-1")
+  tab.store(
+    :local,
+    "halfway-to-the-lettuce",
+    each("nonsense", `{"diaries":{"lesson-1":{"entries":[{"picked":"lollo"}]}}}`),
+  )
+  tab.reload()
+  tab.click("Day 3, Lollo")
+  expect row(tab, 1) == "...." and row(tab, 3) == "..O."
+}
+
+test "a puzzle can be played when nothing can be saved" {
+  tab = open_puzzle("lesson-1")
+  tab.set_storage_full(true)
+  pick_all(tab, ["Iceberg", "Romaine", "Butterhead"])
+  expect text_of(tab, ".tally") == "Solved"
+}
+
+test "a link to no puzzle says so, and shows the list" {
+  tab = open_puzzle("week-1000")
+  expect tab.is_visible("That link doesn’t name a puzzle. Pick one from the list.")
+  expect tab.count(css(".levels a")) == 4
+}

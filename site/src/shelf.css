@@ -1,0 +1,41 @@
+h2 { margin-block-start: 0.6rem; font-size: 1.25rem }
+
+nav { display: grid; grid-template-columns: 1fr 1fr; gap: 0.5rem }
+
+a {
+  display: flex;
+  gap: 0.65rem;
+  align-items: center;
+  padding: 0.55rem 0.7rem;
+  border: 1px solid var(--rule);
+  border-radius: var(--radius);
+  background: var(--sheet);
+  color: inherit;
+  line-height: 1.25;
+  text-decoration: none;
+  transition: border-color 0.15s, translate 0.15s;
+}
+
+a:hover { border-color: var(--primary); translate: 0 -1px }
+a.next { border-color: var(--primary); background: var(--primary); color: var(--primary-foreground) }
+
+.token {
+  display: grid;
+  flex: none;
+  place-content: center;
+  width: 1.9rem;
+  height: 1.9rem;
+  border-radius: 50%;
+  background: var(--lamp);
+  color: var(--foreground);
+  font-weight: 700;
+  line-height: 1;
+  text-align: center;
+}
+
+.token.done { background: #3c8a45; color: white }
+.token.days { width: 2.8rem; height: 2.8rem; border-radius: 8px; background: #17331f; color: #ffeb8a; font-size: 1.15rem }
+.token small { color: inherit; font-size: 0.68rem; font-weight: 400 }
+
+.words { display: grid }
+.words small { color: var(--muted-foreground) }
