@@ -28,6 +28,9 @@ p, h1, h2 { margin: 0 }
 
 .scene, .side { display: grid; gap: 0.75rem; min-width: 0 }
 
+.caption { display: grid; line-height: 1.35 }
+.caption b { font-size: 1.05rem }
+
 .under-stage {
   display: flex;
   gap: 0.5rem;

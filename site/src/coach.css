@@ -6,7 +6,6 @@
   display: flex;
   gap: 0.75rem;
   align-items: center;
-  justify-content: space-between;
   padding: 0.7rem 0.9rem;
   border: 1px solid var(--lamp-edge);
   border-radius: var(--radius);
@@ -15,4 +14,12 @@
 }
 
 .coach:focus { outline: none }
-.coach button { flex: none }
+.coach p { flex: 1 }
+.coach button, .coach a { flex: none }
+
+.coach.solved { gap: 0.5rem; border-color: var(--primary); animation: arrive 0.5s ease-out }
+.solved b { display: block; font-family: var(--font-heading); font-size: 1.35rem; line-height: 1.2 }
+
+@keyframes arrive {
+  from { opacity: 0; translate: 0 0.75rem }
+}

@@ -1,4 +1,6 @@
-// The card under the diary that gives hints.
+// The card under the diary that gives hints, and the verdict on a full diary.
+import icons { Icon }
+import ./catalog { PuzzleId }
 import ./game { game }
 import ./judge { Step }
 import ./viewer { viewer }
@@ -10,14 +12,26 @@ pub fn give_hint(game: game, viewer: viewer) {
   if game.hint is some(:step(step)) { viewer.look_at(step.sighting) }
 }
 
-pub view Coach(game: game, viewer: viewer) {
-  <div class="coach" role="status" tabindex="-1">
+pub view Coach(game: game, viewer: viewer, next: PuzzleId) {
+  <div class="coach" class.solved={game.is_solved} role="status" tabindex="-1">
     match game.hint {
       some(:mistake(day)) => {
         <p>"Day {day} has a mistake: its true lettuce has been ruled out."</p>
         <button on.click={game.follow_hint()}>"Clear day {day}"</button>
       }
       some(:step(step)) => <Deduction game={game} viewer={viewer} step={step}/>
+      none if game.is_solved => {
+        <p><b>"Snail tracked!"</b> " No other trail fits the sightings."</p>
+        <button on.click={viewer.replay()}>"Replay"</button>
+        <a class="button primary" href="?puzzle={next.slug()}">
+          "Next puzzle"<Icon name={icons.arrow_right}/>
+        </a>
+      }
+      none if game.diary.settled_days() == game.puzzle.days() => {
+        <p>
+          "Every day has a lettuce, but a witness disagrees. Look for a sighting with a red mark."
+        </p>
+      }
       none => {}
     }
   </div>

@@ -70,7 +70,7 @@ view Sightings(game: game, viewer: viewer, day: Day) {
         sighting={sighting}
         index={index}
         standing={judge.standing(sighting, game.diary)}
-        aria-pressed={viewer.index == index}
+        aria-pressed={viewer.is_showing(index)}
         on.click={viewer.look_at(index)}
       />
     }

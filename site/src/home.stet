@@ -1,5 +1,6 @@
 // The first screen, where a visitor leads the snail by hand and sees the quarters nest.
 import ./garden { Lettuce, max_days, resting_place }
+import ./paint/trail { Trail }
 import ./shelf { Shelf }
 import ./stage { LettuceIcon, Stage }
 
@@ -14,7 +15,7 @@ pub view Home() {
   <main class="screen home">
     <section class="scene" aria-label="Lead the snail">
       <Stage
-        scene={:trail(@trail)}
+        scene={:trail(Trail { lettuces: @trail })}
         description="The garden, with the snail at {@place}"
         quarter_label="Tempt the snail with"
         on.quarter={if @trail.size < max_days { @trail.push(value) }}

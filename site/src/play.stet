@@ -4,6 +4,7 @@ import ./catalog { PuzzleId }
 import ./coach { Coach, give_hint }
 import ./game { game }
 import ./grid { Grid }
+import ./replay { Replay }
 import ./scope { Scope }
 import ./viewer { viewer }
 
@@ -11,12 +12,18 @@ pub view Play(id: PuzzleId) {
   live playing = game(id)
   live looking = viewer(@playing.puzzle.sightings, @playing.diary.options(), @playing.spelled_out)
 
+  task replay_when_solved {
+    restart on @playing.is_solved
+
+    if @playing.is_solved { @looking.replay() } else { @looking.stop_at(none) }
+  }
+
   <title>"{id.title()} · Halfway to the Lettuce"</title>
   <main class="screen play">
     <header>
       <a class="button ghost" href="/"><Icon name={icons.arrow_left}/>"All gardens"</a>
       <h1>{id.title()}</h1>
-      <p class="tally">
+      <p class="tally" class.solved={@playing.is_solved}>
         if @playing.is_solved {
           "Solved"
         } else {
@@ -25,13 +32,17 @@ pub view Play(id: PuzzleId) {
       </p>
     </header>
     <section class="scene" aria-label="The garden">
-      <Scope game={@playing} viewer={@looking}/>
+      if @looking.replay_day is some(day) {
+        <Replay puzzle={@playing.puzzle} day={day} viewer={@looking}/>
+      } else {
+        <Scope game={@playing} viewer={@looking}/>
+      }
     </section>
     <section class="side" aria-label="Your diary">
       if id is :lesson(lesson) { <p class="advice">{lesson.advice()}</p> }
       <Tools game={@playing} viewer={@looking}/>
       <Grid game={@playing} viewer={@looking}/>
-      <Coach game={@playing} viewer={@looking}/>
+      <Coach next={id.next()} game={@playing} viewer={@looking}/>
     </section>
   </main>
 }

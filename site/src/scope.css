@@ -1,6 +1,3 @@
-.testimony { display: grid; line-height: 1.35 }
-.testimony b { font-size: 1.05rem }
-
 .crumbs { display: flex; flex-direction: row; gap: 0.3rem; align-items: center; min-width: 0 }
 .crumbs button { flex: none }
 .crumbs .muted { margin-inline-start: 0.4rem }

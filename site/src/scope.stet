@@ -9,7 +9,7 @@ import ./wording
 pub view Scope(game: game, viewer: viewer) {
   live said = "{wording.witness(viewer.index)} saw the snail in this {viewer.sighting.shape().name} on day {viewer.sighting.day}"
 
-  <p class="testimony">
+  <p class="caption">
     <b>{@said}</b>
     if judge.standing(viewer.sighting, game.diary) == :clashes {
       <span class="danger">"Your diary puts the snail somewhere else."</span>

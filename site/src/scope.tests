@@ -5,11 +5,11 @@ with test_tabs
 
 test "a sighting is told in words, and the rows of its days are lit" {
   tab = open_puzzle("lesson-4")
-  expect text_of(tab, ".testimony > *")
+  expect text_of(tab, ".caption > *")
     == "Robin saw the snail in this bed on day 3 | 3/8 to 1/2 east, 1/8 to 1/4 north"
   expect text_of(tab, ".in-view th") == "1 | 2 | 3"
   tab.click("Toad’s stripe on day 5")
-  expect text_of(tab, ".testimony > *")
+  expect text_of(tab, ".caption > *")
     == "Toad saw the snail in this stripe on day 5 | 1/2 to 3/4 east"
   expect text_of(tab, ".in-view th") == "4 | 5"
   expect filled_squares(tab, 4) == ["..r.", "..l.", "..r.", "..l."]

@@ -8,11 +8,12 @@ import ./paint/scene { Pose, Scene }
 // The canvas has this many of its own pixels to each of the picture's, to keep it sharp.
 const sharpness = 2.0
 
-// `quarter_label` names the button that lies over each of the four quarters in view.
+// `quarter_label` names the button that lies over each of the four quarters in view. Without
+// it, the picture can't be clicked.
 pub view Stage(
   scene: Scene,
   description: Str,
-  quarter_label: Str,
+  quarter_label: Str? = none,
   on.quarter: Lettuce,
   on.point: Spot?,
 ) {
@@ -46,15 +47,17 @@ pub view Stage(
       aria-label={description}
       on.mount={@brush = await brush_for(element)}
     ></canvas>
-    <div class="plot">
-      for lettuce in Lettuce.all {
-        <button
-          class="plain"
-          aria-label="{quarter_label} {lettuce.title}"
-          on.click={on.quarter(lettuce)}
-        ></button>
-      }
-    </div>
+    if quarter_label is some(label) {
+      <div class="plot">
+        for lettuce in Lettuce.all {
+          <button
+            class="plain"
+            aria-label="{label} {lettuce.title}"
+            on.click={on.quarter(lettuce)}
+          ></button>
+        }
+      </div>
+    }
   </div>
 }
 

@@ -5,6 +5,7 @@ import ./judge { Step }
 import ./paint/lantern { Lens }
 import ./paint/plane { Spot }
 import ./paint/scene { Scene }
+import ./paint/trail { most_quarters }
 import ./quarters { Square, square_at }
 import ./sighting { Sighting }
 import ./tiling { Tile, tiles }
@@ -19,6 +20,9 @@ pub helper viewer(sightings: List<Sighting>, options: Options, step: Step?) {
   // Where the pointer is, if it's over the plot, or over a cell of the diary.
   var spot: Spot? = none
   var cell: (Day, Lettuce)? = none
+
+  // The day that the replay has reached, while that's shown in place of a sighting.
+  pub var replay_day: Day? = none
 
   pub live sighting = sightings[@index]
 
@@ -49,8 +53,12 @@ pub helper viewer(sightings: List<Sighting>, options: Options, step: Step?) {
       and it.ruled_out.has(tile.lettuce)
   }
 
-  // How many quarters deep a day is in the sighting, from 1 for its own day, if it's there at all.
+  // How many quarters deep a day is in the picture, from 1 for the latest, if it's there at all.
   pub fn level_of(day: Day) -> Int? {
+    if @replay_day is some(latest) {
+      return if latest - most_quarters < day <= latest { latest - day + 1 } else { none }
+    }
+
     if @sighting.first_day() <= day <= @sighting.day { @sighting.day - day + 1 } else { none }
   }
 
@@ -58,9 +66,31 @@ pub helper viewer(sightings: List<Sighting>, options: Options, step: Step?) {
     @path.get(@sighting.day - day) == lettuce
   }
 
+  pub fn is_showing(which: Size) -> Bool {
+    if @replay_day is some(day) { sightings[which].day == day } else { which == @index }
+  }
+
   pub fn look_at(chosen: Size) {
+    stop_at(none)
     @index = chosen
     @zoom.clear()
+  }
+
+  // Goes through the days, and lingers on those that have a sighting.
+  pub action replay() {
+    restart if running
+
+    @zoom.clear()
+    @spot = none
+    for day in 0..=options.size {
+      @replay_day = day
+      await sleep(if sightings.any(it => it.day == day) { 1.8s } else { 1s })
+    }
+  }
+
+  pub fn stop_at(day: Day?) {
+    replay.stop()
+    @replay_day = day
   }
 
   // From the smallest square, there's nowhere to go but back to the whole garden.

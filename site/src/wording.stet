@@ -1,5 +1,5 @@
 // Sightings and hints in words.
-import ./garden { Lettuce, fraction }
+import ./garden { Day, Lettuce, fraction }
 import ./quarters { side }
 import ./sighting { Sighting, Strip }
 
@@ -25,6 +25,16 @@ fn bounds_of_strip(strip: Strip) -> Text {
     :sum => "east + north from {span}"
     :difference => "east − north from {span}"
   }
+}
+
+// Such as ", as Robin and Toad saw", or nothing for a day when nobody saw the snail.
+pub fn seen_by(sightings: [Sighting], day: Day) -> Text {
+  var names = List<Text>()
+  for index, sighting in sightings {
+    if sighting.day == day { names.push(witness(index)) }
+  }
+
+  if names.is_empty() { "" } else { ", as {names.join(" and ")} saw" }
 }
 
 // Such as "Romaine, Iceberg or Lollo".

@@ -1,15 +1,14 @@
 // What the canvas shows, and how it moves from one scene to the next.
-import ../garden { Lettuce }
 import ./brush { Brush }
 import ./lantern { Lens, paint_lens }
 import ./plane { Patch, patch_of, whole_plot }
 import ./scenery
-import ./trail { paint_trail }
+import ./trail { Trail, paint_trail }
 
 const days_a_second = 1.3
 const zoom_rate = 11.0
 
-pub type Scene = trail(List<Lettuce>) | lens(Lens)
+pub type Scene = trail(Trail) | lens(Lens)
 
 // The parts of a picture that move: the patch that's in view, and how many days the snail has gone.
 pub data Pose { camera: Patch = whole_plot, crawled: F64 = 0.0 }
@@ -17,7 +16,7 @@ pub data Pose { camera: Patch = whole_plot, crawled: F64 = 0.0 }
 // Where a scene comes to rest.
 pub fn Scene.pose(self) -> Pose {
   match self {
-    :trail(trail) => Pose { crawled: F64(trail.size) }
+    :trail(trail) => Pose { crawled: F64(trail.lettuces.size) }
     :lens(lens) => Pose { camera: patch_of(lens.shown) }
   }
 }

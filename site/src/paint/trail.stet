@@ -3,27 +3,38 @@ import browser
 import math { tau }
 import ../garden { Lettuce, resting_place }
 import ../quarters { square_at, whole_garden }
+import ../sighting { Sighting }
 import ./brush { Brush, color_of, cream }
+import ./lantern
 import ./plane { Patch, Pixel, Spot, corner_of, patch_of, spot_of, whole_plot }
 import ./scenery
 import ./snail { flowerpot, snail }
 
 // Any deeper quarter would be hidden under the snail.
-const most_quarters = 4
+pub const most_quarters = 4
+
+// Each sighting lights up while the snail rests on its day.
+pub data Trail { lettuces: List<Lettuce>, sightings: List<Sighting> = [] }
 
 // `crawled` is how many days of the trail have gone by, and has a fraction while the snail moves.
-pub fn paint_trail(brush: Brush, trail: [Lettuce], crawled: F64) {
-  day = crawled.ceil().to_int_clamped(0, trail.size)
+pub fn paint_trail(brush: Brush, trail: Trail, crawled: F64) {
+  day = crawled.ceil().to_int_clamped(0, trail.lettuces.size)
   share = ease(crawled - F64(day - 1))
 
   brush.within_plot(() => {
     scenery.lawn(brush)
     brush.faded(0.5, () => scenery.paths(brush, whole_plot, 2.0))
-    quarters(brush, trail[..day], share)
+    quarters(brush, trail.lettuces[..day], share)
+    for sighting in trail.sightings.filter(it => it.day == day) {
+      brush.faded(4.0 * share - 3.0, () => {
+        lantern.light(brush, sighting, darkness: 0.3)
+        lantern.edges(brush, sighting)
+      })
+    }
   })
 
   scenery.border(brush, whole_garden)
-  slime(brush, trail[..day], share)
+  slime(brush, trail.lettuces[..day], share)
 }
 
 fn ease(share: F64) -> F64 { share * share * (3.0 - 2.0 * share) }
