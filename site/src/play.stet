@@ -1,7 +1,9 @@
 // The screen for one puzzle.
 import icons { Icon }
+import widgets/shortcuts
 import ./catalog { PuzzleId }
 import ./coach { Coach, give_hint }
+import ./commands { Help, Order, commands }
 import ./game { game }
 import ./grid { Grid }
 import ./replay { Replay }
@@ -11,6 +13,8 @@ import ./viewer { viewer }
 pub view Play(id: PuzzleId) {
   live playing = game(id)
   live looking = viewer(@playing.puzzle.sightings, @playing.diary.options(), @playing.spelled_out)
+  var listener = shortcuts.Listener()
+  var is_helping = false
 
   task replay_when_solved {
     restart on @playing.is_solved
@@ -18,8 +22,25 @@ pub view Play(id: PuzzleId) {
     if @playing.is_solved { @looking.replay() } else { @looking.stop_at(none) }
   }
 
+  fn obey(order: Order) {
+    match order {
+      :zoom(lettuce) => @looking.zoom_in(lettuce)
+      :zoom_out => @looking.zoom_out_to(max(@looking.zoom.size - 1, 0))
+      :turn(by) => @looking.look_at((@looking.index + by).floor_mod(@playing.puzzle.sightings.size))
+      :write_in => @playing.pick_back_from(@looking.sighting.day, @looking.zoom)
+      :take_up(tool) => @playing.take_up(tool)
+      :hint => give_hint(@playing, @looking)
+      :undo => @playing.undo()
+      :redo => @playing.redo()
+      :help => @is_helping = true
+    }
+  }
+
   <title>"{id.title()} · Halfway to the Lettuce"</title>
-  <main class="screen play">
+  <main
+    class="screen play"
+    on.keydown={if @listener.press(event, commands) is some(order) { obey(order) }}
+  >
     <header>
       <a class="button ghost" href="/"><Icon name={icons.arrow_left}/>"All gardens"</a>
       <h1>{id.title()}</h1>
@@ -30,6 +51,14 @@ pub view Play(id: PuzzleId) {
           "{@playing.diary.settled_days()} of {@playing.puzzle.days()} days"
         }
       </p>
+      <button
+        class="ghost icon"
+        aria-label="Help"
+        data-tip="How to play"
+        on.click={@is_helping = true}
+      >
+        <Icon name={icons.circle_help}/>
+      </button>
     </header>
     <section class="scene" aria-label="The garden">
       if @looking.replay_day is some(day) {
@@ -44,6 +73,7 @@ pub view Play(id: PuzzleId) {
       <Grid game={@playing} viewer={@looking}/>
       <Coach next={id.next()} game={@playing} viewer={@looking}/>
     </section>
+    if @is_helping { <Help on.close={@is_helping = false}/> }
   </main>
 }
 

@@ -95,6 +95,7 @@ pub helper viewer(sightings: List<Sighting>, options: Options, step: Step?) {
 
   // From the smallest square, there's nowhere to go but back to the whole garden.
   pub fn zoom_in(lettuce: Lettuce) {
+    if @replay_day is not none { return }
     if @zoom.size < @sighting.depth { @zoom.push(lettuce) } else { @zoom.clear() }
   }
 
