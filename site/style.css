@@ -15,11 +15,12 @@
 html, body { background: var(--paper) }
 
 p, h1, h2 { margin: 0 }
+h2 { font-family: var(--font-heading) }
 
 /* Both screens have the garden on the left, as large as the window's height allows. */
 .screen {
   display: grid;
-  grid-template-columns: minmax(0, clamp(22rem, 100dvh - var(--around-stage), 50rem)) minmax(26rem, 33rem);
+  grid-template-columns: minmax(0, clamp(17rem, 100dvh - var(--around-stage), 50rem)) minmax(22rem, 33rem);
   gap: 0.75rem 2.25rem;
   justify-content: center;
   align-items: start;
@@ -43,6 +44,6 @@ p, h1, h2 { margin: 0 }
 
 .lettuce { width: 1.6rem; height: 1.6rem; flex: none }
 
-@media (max-width: 820px) {
+@media (max-width: 820px) and (orientation: portrait) {
   .screen { grid-template-columns: minmax(0, 34rem); padding: 0.75rem }
 }

@@ -76,8 +76,8 @@ fn Lesson.puzzle(self) -> Puzzle? {
 }
 
 pub table Lesson.advice(self) -> Str {
-  :bed     => "The lit bed lies in one large quarter, and that quarter’s lettuce is day 3’s. Zoom into it: the quarter within it is day 2’s, and the one within that is day 1’s."
-  :stripes => "One stripe only tells east from west, and the other north from south. Cross out the lettuces whose quarters miss the first stripe, and then look at the second."
-  :overlap => "Day 5’s bed lies over the lines between quarters, so alone it could mean several things. Settle day 3 first. Quarters that your diary rules out turn to bare soil, until only one square is filled in."
+  :bed     => "The lit bed lies in one large quarter, and that quarter’s lettuce is day 3’s. Zoom into it: the quarter within it is day 2’s, and the one within that is day 1’s. Pick all three in the diary."
+  :stripes => "One stripe only tells east from west, and the other north from south. Cross out the lettuces whose quarters miss Robin’s stripe. Then choose Toad’s, beside day 3, and do the same."
+  :overlap => "Toad’s bed, on day 5, lies over the lines between quarters, so alone it could mean several things. Settle Robin’s days first. Quarters that your diary rules out turn to bare soil, until only one square is filled in."
   :band    => "A band runs on the slant, and any square that it cuts might hold the snail. Use the bed and the stripe first, and then see which of the squares that are left the band still touches."
 }

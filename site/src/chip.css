@@ -16,7 +16,12 @@
 }
 
 .sighting:hover { border-color: var(--lamp-edge) }
-.sighting[aria-pressed="true"] { border-color: #17331f; background: #17331f; color: #ffeb8a }
+.sighting[aria-pressed="true"] {
+  border-color: var(--lamp-edge);
+  background: #17331f;
+  box-shadow: 0 0 0 2px var(--lamp-edge);
+  color: #ffeb8a;
+}
 
 .map { width: 1.5rem; height: 1.5rem; flex: none; border-radius: 3px; background: #2d4b3c }
 .map polygon { fill: #ffeb8a }
@@ -38,9 +43,9 @@
 
 .verdict :global(svg) { width: 11px; height: 11px; stroke-width: 4 }
 .clashes .verdict { background: #c9302c }
-.sighting.clashes { border-color: #c9302c; box-shadow: 0 0 0 1px #c9302c }
+.sighting.clashes { border-color: #c9302c; --lamp-edge: #c9302c }
 
-@media (max-width: 520px) {
+@container (max-width: 30rem) {
   .sighting { padding: 0 3px }
   .witness { display: none }
 }

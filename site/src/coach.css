@@ -23,3 +23,8 @@
 @keyframes arrive {
   from { opacity: 0; translate: 0 0.75rem }
 }
+
+@container (max-width: 30rem) {
+  .coach.solved { flex-wrap: wrap; justify-content: end }
+  .solved p { flex-basis: 100% }
+}

@@ -6,10 +6,20 @@ import ./judge { Step }
 import ./viewer { viewer }
 import ./wording
 
-// Asks for a hint, or for more of the same one, and turns to the sighting that it's about.
+// Asks for a hint, or for more of the same one, and turns to the sighting and the day that it's
+// about.
 pub fn give_hint(game: game, viewer: viewer) {
   game.ask_for_hint()
-  if game.hint is some(:step(step)) { viewer.look_at(step.sighting) }
+  day = match game.hint {
+    some(:step(step)) => {
+      viewer.look_at(step.sighting)
+      step.day
+    }
+    some(:mistake(wrong_day)) => wrong_day
+    none => return
+  }
+
+  Window.scroll_into_view("cell-{day}-0")
 }
 
 pub view Coach(game: game, viewer: viewer, next: PuzzleId) {

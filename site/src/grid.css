@@ -85,3 +85,12 @@ tbody tr:last-child > :last-child { border-end-end-radius: var(--radius) }
 }
 
 .mark[aria-pressed="true"] :global(.lettuce) { opacity: 1; scale: 1.05 }
+
+@container (max-width: 30rem) {
+  thead th { font-size: 0.62rem }
+  tbody th { width: 3rem }
+  td { width: 15% }
+  .size { left: 0.8rem }
+  .seen { padding-inline: 0.25rem }
+  .seen div { gap: 0.25rem }
+}

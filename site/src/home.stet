@@ -13,6 +13,12 @@ pub view Home() {
 
   <title>"Halfway to the Lettuce"</title>
   <main class="screen home">
+    <header>
+      <h1>"Halfway to the Lettuce"</h1>
+      <p class="lead">
+        "Every day a snail crawls exactly halfway toward one of four lettuces. From a few sightings, can you tell which one tempted it each day?"
+      </p>
+    </header>
     <section class="scene" aria-label="Lead the snail">
       <Stage
         scene={:trail(Trail { lettuces: @trail })}
@@ -31,10 +37,6 @@ pub view Home() {
       </div>
     </section>
     <section class="side">
-      <h1>"Halfway to the Lettuce"</h1>
-      <p class="lead">
-        "Every day a snail crawls exactly halfway toward one of four lettuces. Where it rests gives away every choice that it has made."
-      </p>
       <Reading trail={@trail}/>
       <Shelf/>
     </section>

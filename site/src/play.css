@@ -8,3 +8,19 @@ h1 { font-size: 1.5rem; line-height: 1.2 }
 .tools { display: flex; gap: 0.25rem; align-items: center }
 
 .advice { padding: 0.7rem 0.9rem; border-radius: var(--radius); background: var(--lamp); font-size: 1rem }
+
+.scene { position: sticky; top: 0.5rem }
+.side { container-type: inline-size }
+
+/* On a phone the garden stays in view, and the diary scrolls beneath it. */
+@media (max-width: 820px) and (orientation: portrait) {
+  .play { grid-template-rows: auto auto minmax(11rem, 1fr); gap: 0.35rem; height: 100dvh; padding-block: 0.25rem 0 }
+  header { gap: 0.25rem }
+  h1 { font-size: 1.1rem }
+  .tally { font-size: 0.8rem }
+  .scene { position: static; gap: 0.35rem }
+  .scene :global(.stage) { justify-self: center; width: min(100%, 42dvh) }
+  .side { align-content: start; gap: 0.4rem; max-height: 100%; padding-block-end: 0.5rem; overflow-y: auto; scroll-padding-block: 3rem 6rem }
+  .tools { position: sticky; top: 0; z-index: 2; gap: 0; padding-block-end: 2px; background: var(--paper) }
+  .advice { padding: 0.5rem 0.7rem; font-size: 0.85rem }
+}

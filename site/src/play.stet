@@ -42,7 +42,9 @@ pub view Play(id: PuzzleId) {
     on.keydown={if @listener.press(event, commands) is some(order) { obey(order) }}
   >
     <header>
-      <a class="button ghost" href="/"><Icon name={icons.arrow_left}/>"All gardens"</a>
+      <a class="button ghost" href="/" aria-label="All gardens">
+        <Icon name={icons.arrow_left}/><span class="wide-only">"All gardens"</span>
+      </a>
       <h1>{id.title()}</h1>
       <p class="tally" class.solved={@playing.is_solved}>
         if @playing.is_solved {
@@ -114,8 +116,8 @@ view Tools(game: game, viewer: viewer) {
     >
       <Icon name={icons.eraser}/>
     </button>
-    <button disabled={game.is_solved} on.click={give_hint(game, viewer)}>
-      <Icon name={icons.lightbulb}/>"Hint"
+    <button aria-label="Hint" disabled={game.is_solved} on.click={give_hint(game, viewer)}>
+      <Icon name={icons.lightbulb}/><span class="wide-only">"Hint"</span>
     </button>
   </div>
 }

@@ -28,13 +28,14 @@ pub view Stage(
     goal = scene.pose()
     if Window.matches_media("(prefers-reduced-motion: reduce)") { @pose = goal }
     scene.paint(ready, @pose)
-    if @pose == goal { return }
 
-    var last_frame = await Window.next_frame()
+    // The first frame counts too, or a pointer that kept changing the scene would stall the zoom.
+    var last_frame: F64? = none
     while @pose != goal {
       now = await Window.next_frame()
-      @pose = @pose.toward(goal, min(now - last_frame, 100.0) / 1000.0)
+      milliseconds = if last_frame is some(last) { min(now - last, 100.0) } else { 16.0 }
       last_frame = now
+      @pose = @pose.toward(goal, milliseconds / 1000.0)
       scene.paint(ready, @pose)
     }
   }

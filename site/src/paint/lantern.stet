@@ -23,16 +23,25 @@ pub fn paint_lens(brush: Brush, lens: Lens) {
   larger = lens.tiles.filter(tile => tile.day > last_day)
   smallest = lens.tiles.filter(tile => tile.day == last_day)
 
+  // The player reasons from the smallest squares. While a larger quarter's lettuce is big enough to
+  // hide one, it goes under them.
+  is_crowded = smallest.any(tile => brush.width_of(patch_of(tile.square)) < 50.0)
+
   brush.within_plot(() => {
     ground(brush, lens.tiles, larger)
     light(brush, lens.sighting)
     for tile in larger { frame(brush, tile) }
-    for tile in larger { plant(brush, tile, false) }
+    if is_crowded {
+      for tile in larger { plant(brush, tile, false) }
+    }
 
-    // The smallest squares are what the player reasons from, so no larger lettuce may hide them.
     for tile in smallest { fill_in(brush, tile) }
     edges(brush, lens.sighting)
     for square in lens.ringed { ring(brush, square) }
+    if not is_crowded {
+      for tile in larger { plant(brush, tile, false) }
+    }
+
     for tile in smallest { plant(brush, tile, true) }
   })
 

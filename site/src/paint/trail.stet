@@ -55,7 +55,7 @@ fn quarters(brush: Brush, trail: [Lettuce], share: F64) {
 fn quarter(brush: Brush, patch: Patch, lettuce: Lettuce, day: Int, inner: Lettuce?) {
   brush.trace(patch)
   brush.fill(scenery.grass)
-  brush.fill(color_of(lettuce), opacity: 0.45)
+  brush.fill(color_of(lettuce), opacity: 0.68)
   brush.stroke(color_of(lettuce), 2.5)
 
   // The label keeps to the corner that's farthest from the next quarter in.
@@ -63,7 +63,7 @@ fn quarter(brush: Brush, patch: Patch, lettuce: Lettuce, day: Int, inner: Lettuc
   if width < 50.0 { return }
   away = corner_of(inner else lettuce)
   at = brush.pixel(patch.at(0.72 - 0.44 * away.x, 0.75 - 0.5 * away.y))
-  if width < 100.0 { return brush.tag("{day}", at, 13.0, color_of(lettuce)) }
+  if width < 100.0 { return brush.lettuce(lettuce, at, 11.0) }
   brush.lettuce(lettuce, Pixel { x: at.x, y: at.y - width * 0.05 }, width * 0.12)
   brush.tag(
     "Day {day}",
@@ -81,13 +81,13 @@ fn slime(brush: Brush, trail: [Lettuce], share: F64) {
 
   here = brush.pixel(stops[trail.size])
   brush.line(here, brush.pixel(corner_of(today)))
-  brush.stroke(color_of(today), 2.5, dashes: [1.0, 8.0])
+  brush.stroke(cream, 2.5, dashes: [1.0, 8.0])
 
   for day in 1..=trail.size {
     brush.faded(max(0.25, 1.0 - 0.15 * F64(trail.size - day)), () => {
       brush.line(brush.pixel(stops[day - 1]), brush.pixel(stops[day]))
-      brush.stroke("rgb(235 250 255 / 0.35)", 9.0)
-      brush.stroke("rgb(255 255 255 / 0.85)", 2.5)
+      brush.stroke("rgb(30 70 70 / 0.22)", 7.0)
+      brush.stroke("white", 3.0)
     })
   }
 
