@@ -1,12 +1,9 @@
 // The canvas. It paints a scene, and animates from one scene to the next.
 import browser
 import ./garden { Lettuce }
-import ./paint/brush { Brush }
+import ./paint/brush { Brush, brush_for, sharpness }
 import ./paint/plane { Pixel, Spot, picture_size, spot_under }
 import ./paint/scene { Pose, Scene }
-
-// The canvas has this many of its own pixels to each of the picture's, to keep it sharp.
-const sharpness = 2.0
 
 // `quarter_label` names the button that lies over each of the four quarters in view. Without
 // it, the picture can't be clicked.
@@ -67,23 +64,6 @@ fn spot_at(event: PointerEvent) -> Spot? {
   if event.touch { return none }
   scale = picture_size / event.width
   spot_under(Pixel { x: event.x * scale, y: event.y * scale })
-}
-
-fn brush_for(canvas: HTMLCanvasElement) -> Brush? {
-  pen = try canvas.get_context("2d")
-  pen.scale(sharpness, sharpness)
-  pen.line_join = :round
-
-  var pictures = List<HTMLImageElement?>()
-  for lettuce in Lettuce.all { pictures.push(await picture_of(lettuce)) }
-  Brush { pen, pictures }
-}
-
-fn picture_of(lettuce: Lettuce) -> HTMLImageElement? {
-  image = Image()
-  image.src = "/lettuces/{lettuce.name}.svg"
-  await image.decode() catch _ { return none }
-  image
 }
 
 pub view LettuceIcon(lettuce: Lettuce) {

@@ -4,13 +4,39 @@ import math { tau }
 import ../garden { Lettuce }
 import ./plane { Patch, Pixel, Spot, hedge_width, plot_size, whole_plot }
 
+// The canvas has this many of its own pixels to each of the picture's, to keep it sharp.
+pub const sharpness = 2.0
+
 pub const cream = "#fff8e1"
 pub const ink = "#22301b"
 
 pub data Brush {
   pen: CanvasRenderingContext2D,
-  pictures: List<HTMLImageElement?>,
+  pictures: List<OffscreenCanvas?>,
   camera: Patch = whole_plot,
+}
+
+pub fn brush_for(canvas: HTMLCanvasElement) -> Brush? {
+  pen = try canvas.get_context("2d")
+  pen.scale(sharpness, sharpness)
+  pen.line_join = :round
+  pen.image_smoothing_quality = :medium
+
+  var pictures = List<OffscreenCanvas?>()
+  for lettuce in Lettuce.all { pictures.push(await picture_of(lettuce)) }
+  Brush { pen, pictures }
+}
+
+// A frame may have a hundred lettuces, and copying pixels is much quicker than drawing each leaf.
+fn picture_of(lettuce: Lettuce) -> OffscreenCanvas? {
+  image = Image()
+  image.src = "/lettuces/{lettuce.name}.svg"
+  await image.decode() catch _ { return none }
+
+  picture = OffscreenCanvas(160, 160)
+  pen = try picture.get_context("2d")
+  pen.draw_image(image, 0, 0, picture.width, picture.height)
+  picture
 }
 
 pub table color_of(lettuce: Lettuce) -> Literal {
