@@ -6,11 +6,11 @@ pub const max_days = 14
 pub type Day = Int where 0 <= it <= max_days
 
 // The garden's side is 1, and `east` and `north` say where each lettuce grows.
-pub table Lettuce | title: Str   | corner: Str  | east: Int | north: Int {
-  romaine         | "Romaine"    | "north-west" | 0         | 1
-  iceberg         | "Iceberg"    | "north-east" | 1         | 1
-  lollo           | "Lollo"      | "south-west" | 0         | 0
-  butterhead      | "Butterhead" | "south-east" | 1         | 0
+pub table Lettuce | title: Str   | east: Int | north: Int {
+  romaine         | "Romaine"    | 0         | 1
+  iceberg         | "Iceberg"    | 1         | 1
+  lollo           | "Lollo"      | 0         | 0
+  butterhead      | "Butterhead" | 1         | 0
 }
 
 // A place where the snail can rest, which is exactly `x / scale` east and `y / scale` north of the

@@ -42,26 +42,24 @@ pub fn color_at(tab: BrowserTab, east: F64, north: F64) -> TestColor {
 // Reads the plot as a grid, from north to south. A square that's filled in with a lettuce's color
 // has that lettuce's initial, and any other is a dot.
 pub fn filled_squares(tab: BrowserTab, across: Int) -> List<Text> {
-  List.filled_by(
-    across,
-    line => List
-      .filled_by(across, column => {
-        color =
-          color_at(tab, (F64(column) + 0.5) / F64(across), 1.0 - (F64(line) + 0.2) / F64(across))
-        if color.r > 210 and color.g < 170 {
-          "l"
-        } else if color.g < 190 {
-          "."
-        } else if color.r > 210 {
-          "b"
-        } else if color.b > 190 {
-          "i"
-        } else {
-          "r"
-        }
-      })
-      .join(""),
-  )
+  size = 1.0 / F64(across)
+  var lines: List<Text> = List.filled(across, "")
+  for line in 0..across {
+    for column in 0..across {
+      color = color_at(tab, (F64(column) + 0.5) * size, 1.0 - (F64(line) + 0.2) * size)
+      lines[line].add(initial(color))
+    }
+  }
+
+  lines
+}
+
+fn initial(color: TestColor) -> Text {
+  if color.r > 210 {
+    return if color.g < 170 { "l" } else if color.g < 190 { "." } else { "b" }
+  }
+
+  if color.g < 190 { "." } else if color.b > 190 { "i" } else { "r" }
 }
 
 pub fn point_at(tab: BrowserTab, east: F64, north: F64) {

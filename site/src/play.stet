@@ -53,14 +53,9 @@ pub view Play(id: PuzzleId) {
           "{@playing.diary.settled_days()} of {@playing.puzzle.days()} days"
         }
       </p>
-      <button
-        class="ghost icon"
-        aria-label="Help"
-        data-tip="How to play"
-        on.click={@is_helping = true}
-      >
+      <IconButton label="Help" on.click={@is_helping = true}>
         <Icon name={icons.circle_help}/>
-      </button>
+      </IconButton>
     </header>
     <section class="scene" aria-label="The garden">
       if @looking.replay_day is some(day) {
@@ -89,35 +84,26 @@ view Tools(game: game, viewer: viewer) {
         <Icon name={icons.x}/>"Cross out"
       </button>
     </div>
-    <button
-      class="ghost icon end"
-      aria-label="Undo"
-      data-tip="Undo"
+    <IconButton
+      label="Undo"
+      class="end"
       disabled={not game.history.can_undo()}
       on.click={game.undo()}
     >
       <Icon name={icons.undo_2}/>
-    </button>
-    <button
-      class="ghost icon"
-      aria-label="Redo"
-      data-tip="Redo"
-      disabled={not game.history.can_redo()}
-      on.click={game.redo()}
-    >
+    </IconButton>
+    <IconButton label="Redo" disabled={not game.history.can_redo()} on.click={game.redo()}>
       <Icon name={icons.redo_2}/>
-    </button>
-    <button
-      class="ghost icon"
-      aria-label="Start over"
-      data-tip="Start over"
-      disabled={game.is_blank}
-      on.click={game.start_over()}
-    >
+    </IconButton>
+    <IconButton label="Start over" disabled={game.is_blank} on.click={game.start_over()}>
       <Icon name={icons.eraser}/>
-    </button>
+    </IconButton>
     <button aria-label="Hint" disabled={game.is_solved} on.click={give_hint(game, viewer)}>
       <Icon name={icons.lightbulb}/><span class="wide-only">"Hint"</span>
     </button>
   </div>
+}
+
+view IconButton(label: Str, children: view(), ...button) {
+  <button class="ghost icon" aria-label={label} data-tip={label} ...>children()</button>
 }

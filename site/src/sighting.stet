@@ -65,11 +65,6 @@ fn Strip.touches(self, square: Square) -> Bool {
   least < @high and @low < most
 }
 
-fn Strip.covers(self, square: Square) -> Bool {
-  (least, most) = @measure.range_in(square)
-  @low <= least and most <= @high
-}
-
 pub fn Sighting.is_true_of(self, trail: [Lettuce]) -> Bool {
   claim result == fits(self, trail)
 
@@ -81,8 +76,6 @@ pub fn Sighting.is_true_of(self, trail: [Lettuce]) -> Bool {
 pub fn Sighting.touches(self, square: Square) -> Bool {
   @strips.all(strip => strip.touches(square))
 }
-
-pub fn Sighting.covers(self, square: Square) -> Bool { @strips.all(strip => strip.covers(square)) }
 
 // The earliest day that the sighting speaks of.
 pub fn Sighting.first_day(self) -> Day { @day - @depth + 1 }

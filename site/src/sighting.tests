@@ -18,10 +18,8 @@ test "a sighting is true only if the snail rested there on its day" {
 test "a band touches the quarters that it cuts, but not one that it meets at a corner" {
   band = between(2, 1, :sum, 0, 2)
   expect Lettuce.all.filter(it => band.touches(square_at([it]))) == [:romaine, :lollo, :butterhead]
-  expect Lettuce.all.filter(it => band.covers(square_at([it]))) == [:lollo]
   other = between(2, 1, :difference, 0, 2)
   expect Lettuce.all.filter(it => other.touches(square_at([it]))) == [:iceberg, :lollo, :butterhead]
-  expect Lettuce.all.filter(it => other.covers(square_at([it]))) == [:butterhead]
 }
 
 test "a stripe doesn't touch a quarter that it only borders" {

@@ -50,15 +50,23 @@ pub fn Patch.at(self, east: F64, north: F64) -> Spot {
 
 // The nested quarters of the whole plot that a spot lies in, from the largest down.
 pub fn Spot.quarters(self, count: Size) -> List<Lettuce> {
-  List.filled_by(count, level => {
-    across = F64(2 << level)
-    (east, north) = (
-      (@x * across).floor().to_int_clamped(0, 1 << 16) % 2,
-      (@y * across).floor().to_int_clamped(0, 1 << 16) % 2,
-    )
-    Lettuce.all.first_where(it => it.east == east and it.north == north)
-      else panic("every corner has a lettuce")
-  })
+  var path = List<Lettuce>(), spot = self
+  for _ in 0..count {
+    lettuce = nearest_lettuce(spot.x >= 0.5, spot.y >= 0.5)
+    path.push(lettuce)
+
+    // Going twice as far from that corner undoes the day's crawl.
+    spot = corner_of(lettuce).toward(spot, 2.0)
+  }
+
+  path
+}
+
+table nearest_lettuce(is_east: Bool, is_north: Bool) -> Lettuce {
+  false | true  => :romaine
+  true  | true  => :iceberg
+  false | false => :lollo
+  true  | false => :butterhead
 }
 
 // The spot of the whole plot that's drawn at a pixel, or none if that's in the hedge.
