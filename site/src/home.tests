@@ -1,4 +1,5 @@
-import test_tabs { css, open_tab, role }
+import test_tabs { css, open_tab, wait }
+import ./helpers { color_at }
 
 with test_tabs
 
@@ -20,4 +21,16 @@ test "the snail stops after a fortnight, and can be sent back to its pot" {
   expect tab.texts(css(".under-stage p")) == ["At the flowerpot 2/5 east, 1/5 north"]
   expect tab.texts(css(".reading li span")) == ["Not yet", "Not yet", "Not yet"]
   expect tab.is_disabled("Back to the pot")
+}
+
+test "once the snail has crawled, the largest quarter has the latest day's color" {
+  tab = open_tab("/")
+  tab.set_frame_rate(10)
+  tab.click("Tempt the snail with Lollo")
+  wait(5s)
+  (lollo, iceberg, lawn) =
+    (color_at(tab, 0.05, 0.4), color_at(tab, 0.27, 0.27), color_at(tab, 0.9, 0.6))
+  expect lollo.r > lollo.g + 40
+  expect iceberg.b > 170 and iceberg.g > iceberg.r + 40
+  expect lawn.b < 100
 }

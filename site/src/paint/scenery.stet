@@ -72,8 +72,7 @@ fn corner_lettuce(brush: Brush, lettuce: Lettuce) {
 fn rulers(brush: Brush, shown: Square) {
   for mark in 1..=3 {
     along = plot_size * F64(mark) / 4.0
-    east = fraction(4 * shown.x + mark * shown.size, 4 * side)
-    north = fraction(4 * shown.y + mark * shown.size, 4 * side)
+    (east, north) = ruler_labels(shown, mark)
     brush.write(east, Pixel { x: hedge_width + along, y: picture_size - 32.0 }, 15.0, cream)
 
     brush.pen.save()
@@ -82,4 +81,17 @@ fn rulers(brush: Brush, shown: Square) {
     brush.write(north, Pixel { x: 0.0, y: 0.0 }, 15.0, cream)
     brush.pen.restore()
   }
+}
+
+// How far east and north it is, `mark` quarters of the way along each ruler.
+fn ruler_labels(shown: Square, mark: Int) -> (Text, Text) {
+  (
+    fraction(4 * shown.x + mark * shown.size, 4 * side),
+    fraction(4 * shown.y + mark * shown.size, 4 * side),
+  )
+}
+
+test "the rulers follow the zoom" {
+  expect ruler_labels(quarters.whole_garden, 2) == ("1/2", "1/2")
+  expect ruler_labels(quarters.square_at([:butterhead, :romaine]), 1) == ("9/16", "5/16")
 }
