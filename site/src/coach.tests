@@ -52,3 +52,11 @@ test "hints alone finish a week" {
   expect List.filled_by(7, i => row(tab, i + 1))
     == ["Oxxx", "xxxO", "xxOx", "xOxx", "xxOx", "Oxxx", "Oxxx"]
 }
+
+test "a hint's outlines belong to its own sighting" {
+  tab = open_puzzle("lesson-2")
+  tab.click("Toad’s stripe on day 3")
+  plain = color_at(tab, 0.93, 0.07)
+  for button in ["Hint", "Show me", "Toad’s stripe on day 3"] { tab.click(button) }
+  expect color_at(tab, 0.93, 0.07) == plain
+}

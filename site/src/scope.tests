@@ -12,6 +12,7 @@ test "a sighting is told in words, and the rows of its days are lit" {
   expect text_of(tab, ".caption > *")
     == "Toad saw the snail in this stripe on day 5 | 1/2 to 3/4 east"
   expect text_of(tab, ".in-view th") == "4 | 5"
+  expect tab.bounding_boxes(css(".size")).map(box => box.width) == [12.0, 18.0]
   expect filled_squares(tab, 4) == ["..r.", "..l.", "..r.", "..l."]
 }
 
