@@ -20,8 +20,10 @@ h2 { font-family: var(--font-heading) }
 /* Both screens have the garden on the left, as large as the window's height allows. */
 .screen {
   display: grid;
-  grid-template-columns: minmax(0, clamp(17rem, 100dvh - var(--around-stage), 50rem)) minmax(22rem, 33rem);
-  gap: 0.75rem 2.25rem;
+  grid-template-columns:
+    minmax(17rem, min(100dvh - var(--around-stage), 50rem))
+    minmax(19rem, 33rem);
+  gap: 0.75rem min(2.25rem, 3vw);
   justify-content: center;
   align-items: start;
   padding: 1rem 1.5rem;
