@@ -8,6 +8,7 @@ It's written in Stet, whose pages are experimental. It has only been tried in Ch
 
     stet run --watch    # serves it at http://127.0.0.1:8080
     stet test           # the page tests need Chromium
+    stet test --scripts # also sets every garden, in about 100 s of processor time
     stet prove
     stet release        # writes site/dist, to be served at the top of a site
 
@@ -46,8 +47,10 @@ a trail that fits. The setter itself isn't proved, and would panic rather than o
 
 These are **only tested**.
 
-- The setter finds a puzzle, with no spare sighting. A search of every trail agrees with its answer,
-  for a sample of numbers. All 3,996 gardens were also set once by hand, and none failed.
+- The setter finds a puzzle for each of the 3,996 gardens, and always the same one. For a sample of
+  numbers, the browser sets that one too, and a search of every trail agrees with its answer.
+- In each garden, someone who reads one sighting at a time, as the hints do, needs every sighting.
+  Someone who tries whole trails may not: Week no. 7 has a single answer without Robin's.
 - Hints can always finish a puzzle, and the filled squares show all that the solver uses. So nobody
   has to guess.
 - A full diary that's wrong clashes with some sighting.
@@ -68,7 +71,7 @@ It's all in site/src.
 | Drawing on the canvas | paint/ |
 
 A change to the setter changes which puzzle each number gives, and saved diaries would no longer
-match theirs. A test pins the first garden of each level for that reason.
+match theirs. test/gardens.stet pins all 3,996 gardens for that reason.
 
 The page uses Stet's look, icons, dialog, toasts, tooltips, shortcuts and extra/undo. It leaves these:
 

@@ -1,5 +1,8 @@
 import test_tabs { css }
-import ./helpers { open_puzzle, row }
+import ./catalog { PuzzleId }
+import ./helpers { open_puzzle, pick_all, row, text_of }
+import ./setter { Level }
+import ./wording
 
 with test_tabs
 
@@ -23,6 +26,22 @@ test "on a phone that's held sideways, the garden is still large enough to read"
   tab.resize(667, 375)
   expect tab.bounding_box(css("canvas")).width >= 260.0
   expect not tab.overflows_horizontally(css("html"))
+}
+
+// The pins in test/gardens.stet are checked on native code, but a visitor's setter is JavaScript.
+test "the browser sets the garden that's pinned" {
+  set_time_limit(120s)
+  id = PuzzleId.garden(each(Level.all), each(7, 999))
+  (puzzle, tab) = (id.puzzle(), open_puzzle(id.slug()))
+  expect tab.count(css(".sighting")) == puzzle.sightings.size
+  for i, sighting in puzzle.sightings {
+    tab.click("{wording.name_of(sighting, i)} on day {sighting.day}")
+    expect text_of(tab, ".caption span") == wording.bounds(sighting)
+    expect tab.count(css(".in-view")) == sighting.depth
+  }
+
+  pick_all(tab, puzzle.answer.map(lettuce => lettuce.title))
+  expect text_of(tab, ".tally") == "Solved"
 }
 
 test "no run of clicks and keys makes the page panic" {

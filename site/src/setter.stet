@@ -81,7 +81,7 @@ fn settles(sightings: [Sighting], days: Day) -> Bool {
   deduce(sightings, days).all(open => open.size == 1)
 }
 
-// Leaves out each sighting that the others can do without.
+// Leaves out each sighting that the solver can do without.
 fn without_spares(take sightings: List<Sighting>, days: Day) -> List<Sighting> {
   for i in reverse 0..sightings.size {
     spare = sightings.remove(i)

@@ -38,7 +38,7 @@ test "a search of every trail finds just the answer" (level: Level, number: u16)
   expect trails_that_fit(puzzle.sightings, level.days()) == [puzzle.answer]
 }
 
-test "sightings are in order, never on neighboring days, and none of them is spare" {
+test "sightings are in order, never on neighboring days, and the solver needs them all" {
   level = each(Level.all)
   puzzle = set_puzzle(level, each(1..=8))
   expect puzzle.days() == level.days()
@@ -54,6 +54,12 @@ test "sightings are in order, never on neighboring days, and none of them is spa
   }
 }
 
+test "a sighting that the solver needs may be spare to someone who tries whole trails" {
+  puzzle = set_puzzle(:week, 7)
+  expect not settles(puzzle.sightings[1..], 7)
+  expect trails_that_fit(puzzle.sightings[1..], 7) == [puzzle.answer]
+}
+
 test "beyond a stroll, some sighting can only be read with another's help" {
   level = each(Level.week, Level.ramble, Level.fortnight)
   puzzle = set_puzzle(level, each(1..=8))
@@ -64,6 +70,7 @@ test "beyond a stroll, some sighting can only be read with another's help" {
 }
 
 // Saved diaries and shared links name a puzzle by its number, so a number has to keep its puzzle.
+// This is the quick check. test/gardens.stet pins them all.
 test "a numbered puzzle stays the same" {
   firsts = Level.all.map(level => set_puzzle(level, 1))
   initials = firsts.map(puzzle => puzzle.answer.map(it => it.name.first_bytes(1)).join(""))
