@@ -25,6 +25,9 @@ pub type Point { pub readonly x: Int, pub readonly y: Int, pub readonly scale: I
 pub fn flowerpot() -> Point { Point { x: 2, y: 1, scale: 5 } }
 
 pub fn Point.halfway_to(self, lettuce: Lettuce) -> Point {
+  require @scale <= Int.max_value() / 2
+  claim never panics
+
   // Each way, the distance that's left to the lettuce is half of what it was.
   claim 2 * (lettuce.east * result.scale - result.x) * @scale
     == (lettuce.east * @scale - @x) * result.scale
@@ -35,20 +38,34 @@ pub fn Point.halfway_to(self, lettuce: Lettuce) -> Point {
 }
 
 // Where the snail rests at the end of `day`. A trail lists the lettuce that tempts it each day.
-pub fn resting_place(trail: [Lettuce], day: Day) -> Point {
+pub spec fn place_after(trail: [Lettuce], day: Day) -> Point {
   require day <= trail.size
   claim result.scale == 5 << day
-  claim never panics except ["deep recursion"]
+
+  if day == 0 { flowerpot() } else { place_after(trail, day - 1).halfway_to(trail[day - 1]) }
+}
+
+pub fn resting_place(trail: [Lettuce], day: Day) -> Point {
+  require day <= trail.size
+  claim result == place_after(trail, day)
+  claim never panics
   claim terminates
 
-  if day == 0 { flowerpot() } else { resting_place(trail, day - 1).halfway_to(trail[day - 1]) }
+  var place = flowerpot()
+  for i in 0..day {
+    invariant place == place_after(trail, i)
+
+    place = place.halfway_to(trail[i])
+  }
+
+  place
 }
 
 // Where the snail rests on a day says nothing about the days after it.
 pub proof fn later_days_leave_no_trace(one: [Lettuce], other: [Lettuce], day: Day) {
   require day <= one.size and day <= other.size
   require every i in 0..day { one[i] == other[i] }
-  claim resting_place(one, day) == resting_place(other, day)
+  claim place_after(one, day) == place_after(other, day)
 
   if day > 0 { later_days_leave_no_trace(one, other, day - 1) }
 }

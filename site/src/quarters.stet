@@ -1,5 +1,5 @@
 // The garden's nested quarters, and why they betray the snail's earlier choices.
-import ./garden { Day, Lettuce, Point, max_days, resting_place }
+import ./garden { Day, Lettuce, Point, max_days, place_after }
 
 // Squares and edges are measured in ticks. A side has enough of them to be halved once a day.
 pub const side = 1 << max_days
@@ -45,7 +45,7 @@ pub spec fn nested(trail: [Lettuce], day: Day, levels: Day) -> Square {
 // quarter that those days name, with the latest day as the largest.
 pub proof fn quarters_tell_the_days(trail: [Lettuce], day: Day, levels: Day) {
   require levels <= day <= trail.size
-  claim is_within(nested(trail, day, levels), resting_place(trail, day))
+  claim is_within(nested(trail, day, levels), place_after(trail, day))
 
   quarter_is_a_small_garden(trail, day, levels)
 }
@@ -55,8 +55,8 @@ proof fn quarter_is_a_small_garden(trail: [Lettuce], day: Day, levels: Day) {
   require levels <= day <= trail.size
 
   spec square = nested(trail, day, levels)
-  spec now = resting_place(trail, day)
-  spec then = resting_place(trail, day - levels)
+  spec now = place_after(trail, day)
+  spec then = place_after(trail, day - levels)
   claim side * now.x == square.x * now.scale + side * then.x
   claim side * now.y == square.y * now.scale + side * then.y
   claim side * then.scale == square.size * now.scale

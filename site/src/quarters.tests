@@ -1,3 +1,5 @@
+import ./garden { resting_place }
+
 test "a path names a square, from the largest quarter down" {
   eighth = side / 8
   expect square_at([]) == whole_garden

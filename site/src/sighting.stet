@@ -1,5 +1,5 @@
 // What a witness can say: that on some day the snail rested in a stripe, a bed or a diagonal band.
-import ./garden { Day, Lettuce, Point, resting_place }
+import ./garden { Day, Lettuce, Point, place_after, resting_place }
 import ./quarters { Square, is_within, side }
 
 // A diagonal's measure runs from minus one side to two sides.
@@ -34,7 +34,7 @@ pub spec fn is_inside(strip: Strip, point: Point) -> Bool {
 // Whether a snail that took this trail would have rested where the witness says.
 pub spec fn fits(sighting: Sighting, trail: [Lettuce]) -> Bool {
   sighting.day <= trail.size
-    and every strip in sighting.strips { is_inside(strip, resting_place(trail, sighting.day)) }
+    and every strip in sighting.strips { is_inside(strip, place_after(trail, sighting.day)) }
 }
 
 // No resting place is on any edge, so it never matters whether a sighting includes its edges.
