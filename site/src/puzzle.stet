@@ -3,8 +3,12 @@ import ./deduce { deduce }
 import ./garden { Day, Lettuce, max_days }
 import ./sighting { Sighting, fits }
 
+pub const most_sightings = 12
+
 pub type Puzzle { pub readonly answer: List<Lettuce>, pub readonly sightings: List<Sighting> }
   claim 1 <= @answer.size <= max_days
+  // There's a sighting to show first, and a witness to name for each.
+  claim 1 <= @sightings.size <= most_sightings
   // Every witness tells the truth.
   claim every sighting in @sightings { fits(sighting, @answer) }
   // No other trail fits all that they say, so every day has a single answer.
@@ -29,11 +33,13 @@ pub fn unseen_days(sightings: [Sighting], days: Day) -> Int {
   count
 }
 
-// Returns none unless the sightings are true, are well spaced, and settle every day by deduction.
+// Returns none unless the sightings are few, true and well spaced, and settle every day by
+// deduction.
 pub fn Puzzle.checked(answer: [Lettuce], sightings: [Sighting]) -> Puzzle? {
   claim if result is some(puzzle) { puzzle.answer == answer and puzzle.sightings == sightings }
 
   days = try Day.of(answer.size)
+  if not (1 <= sightings.size <= most_sightings) { return none }
   if 2 * unseen_days(sightings, days) <= days { return none }
   if not sightings.all(sighting => sighting.is_true_of(answer)) { return none }
   if not deduce(sightings, days).all(open => open.size == 1) { return none }

@@ -23,6 +23,12 @@ test "sightings on half of the days are too many" {
   expect Puzzle.checked(four_days, [last, between(1, 1, :eastward, 1, 2)]) is none
 }
 
+test "a thirteenth sighting is refused, since it would have no witness" {
+  sighting = bed(3, 3, (5, 6), (3, 4))
+  expect Puzzle.checked(answer, List.filled(12, sighting)) is not none
+  expect Puzzle.checked(answer, List.filled(13, sighting)) is none
+}
+
 test "a trail has to have from one to fourteen days" {
   expect Puzzle.checked([], []) is none
   expect Puzzle.checked(List.filled(15, Lettuce.lollo), []) is none

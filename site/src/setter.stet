@@ -50,7 +50,7 @@ fn giveaways(edit rng: Rng, level: Level, answer: [Lettuce]) -> List<Sighting> {
     day += gap
     for measure in [Measure.eastward, Measure.northward] {
       strips = [strip_around(answer, day, gap, measure, 1, 0)]
-      sightings.push(Sighting { day, depth: gap, strips })
+      sightings.push(Sighting(day, gap, strips))
     }
   }
 

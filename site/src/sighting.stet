@@ -16,9 +16,33 @@ pub table Measure | east: Int | north: Int {
 // The ground between two parallel edges.
 pub data Strip { measure: Measure, low: Ticks, high: Ticks } where low < high
 
-// The snail rested where all of the strips overlap. Their edges follow the grid of quarters that
-// are nested `depth` deep, so the sighting speaks of that many days, counting back from `day`.
-pub data Sighting { day: Day, depth: Day, strips: List<Strip> } where 1 <= depth <= day
+// Both edges follow the grid of quarters that are nested `depth` deep.
+pub spec fn is_on_grid(strip: Strip, depth: Day) -> Bool {
+  strip.low % (side >> depth) == 0 and strip.high % (side >> depth) == 0
+}
+
+// One stripe or band, or the two stripes that cross at a bed.
+spec fn make_a_shape(strips: [Strip]) -> Bool {
+  strips.size == 1
+    or (strips.size == 2 and strips[0].measure == :eastward and strips[1].measure == :northward)
+}
+
+// The snail rested where all of the strips overlap. The sighting speaks of `depth` days, counting
+// back from `day`.
+pub type Sighting {
+  pub readonly day: Day,
+  pub readonly depth: Day,
+  pub readonly strips: List<Strip>,
+} where 1 <= depth <= day
+  claim every strip in @strips { is_on_grid(strip, @depth) }
+  claim make_a_shape(@strips)
+
+pub fn Sighting.new(day: Day, depth: Day, take strips: List<Strip>) -> Sighting {
+  proved require every strip in strips { is_on_grid(strip, depth) }
+  proved require make_a_shape(strips)
+
+  Sighting { day, depth, strips }
+}
 
 pub type Shape = stripe | bed | band
 
@@ -87,6 +111,8 @@ pub fn Sighting.shape(self) -> Shape {
 
 // A strip whose edges are counted in the squares of a grid that's `depth` quarters deep.
 pub fn strip(measure: Measure, depth: Day, low: Int, high: Int) -> Strip {
+  claim result.measure == measure and is_on_grid(result, depth)
+
   Strip { measure, low: low * (side >> depth), high: high * (side >> depth) }
 }
 

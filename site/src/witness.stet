@@ -25,7 +25,7 @@ pub fn any_sighting(
     strips.push(strip_around(trail, day, depth, measure, width, rng.below(width)))
   }
 
-  Sighting { day, depth, strips }
+  Sighting(day, depth, strips)
 }
 
 // A strip that's `width` squares wide, with `margin` of them below the one that has the snail. It's

@@ -1,14 +1,21 @@
 // Sightings and hints in words.
 import ./garden { Day, Lettuce, fraction }
+import ./puzzle { Puzzle }
 import ./quarters { side }
 import ./sighting { Sighting, Strip }
 
-// A puzzle has at most twelve sightings, and each has a witness of its own.
 const witnesses: List<Text> = [
   "Robin", "Toad", "Owl", "Mole", "Wren", "Fox", "Bee", "Cat", "Newt", "Moth", "Hare", "Vole",
 ]
 
 pub fn witness(index: Size) -> Text { witnesses[index] }
+
+pub proof fn each_sighting_has_its_own_witness(puzzle: Puzzle) {
+  claim puzzle.sightings.size <= witnesses.size
+  claim every later in 0..puzzle.sightings.size {
+    every earlier in 0..later { witness(earlier) != witness(later) }
+  }
+}
 
 // Such as "Owl’s stripe".
 pub fn name_of(sighting: Sighting, index: Size) -> Text {
