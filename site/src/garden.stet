@@ -70,18 +70,71 @@ pub proof fn later_days_leave_no_trace(one: [Lettuce], other: [Lettuce], day: Da
   if day > 0 { later_days_leave_no_trace(one, other, day - 1) }
 }
 
-// Writes a fraction in its lowest terms, such as "3/8", "−1/2" or "1".
+// No whole number above 1 divides both.
+spec fn share_no_factor(a: Int, b: Int) -> Bool {
+  every factor: Int {
+    if factor > 1 { a % factor != 0 or b % factor != 0 }
+  }
+}
+
+// How a sign and two whole numbers are written, such as "3/8", "−1/2" or "1".
+spec fn written(is_negative: Bool, top: Int, bottom: Int) -> [u8] {
+  (if is_negative { "−".bytes } else { [] })
+    + signed_decimal(top)
+    + (if bottom == 1 { [] } else { "/".bytes + signed_decimal(bottom) })
+}
+
+// The text is exactly `numerator / denominator`, in its lowest terms.
+pub spec fn spells(text: [u8], numerator: Int, denominator: Int) -> Bool {
+  any top: Int {
+    any bottom: Int {
+      bottom > 0
+        and top * denominator == numerator.abs() * bottom
+        and share_no_factor(top, bottom)
+        and text == written(numerator < 0, top, bottom)
+    }
+  }
+}
+
 pub fn fraction(numerator: Int, denominator: Int) -> Text {
   require denominator > 0
+  claim spells(result, numerator, denominator)
 
-  divisor = greatest_common_divisor(numerator.abs(), denominator)
+  (top, bottom) = lowest_terms(numerator.abs(), denominator)
   sign = if numerator < 0 { "−" } else { "" }
-  (top, bottom) = (numerator.abs() / divisor, denominator / divisor)
   if bottom == 1 { "{sign}{top}" } else { "{sign}{top}/{bottom}" }
 }
 
+fn lowest_terms(numerator: Int, denominator: Int) -> (Int, Int) {
+  proved require numerator >= 0 and denominator > 0
+  claim result.1 > 0 and result.0 * denominator == numerator * result.1
+  claim share_no_factor(result.0, result.1)
+
+  divisor = greatest_common_divisor(numerator, denominator)
+  (numerator / divisor, denominator / divisor)
+}
+
 fn greatest_common_divisor(a: Int, b: Int) -> Int {
-  if b == 0 { a } else { greatest_common_divisor(b, a % b) }
+  proved require a >= 0 and b >= 0 and (a > 0 or b > 0)
+  claim result > 0 and a % result == 0 and b % result == 0
+  claim share_no_factor(a / result, b / result)
+
+  if b == 0 { return a }
+  divisor = greatest_common_divisor(b, a % b)
+  prove a / divisor == a / b * (b / divisor) + a % b / divisor
+  proof remainder_keeps_factors(a / divisor, b / divisor, a / b, a % b / divisor)
+  divisor
+}
+
+proof fn remainder_keeps_factors(a: Int, b: Int, quotient: Int, remainder: Int) {
+  require a == quotient * b + remainder and share_no_factor(b, remainder)
+  claim share_no_factor(a, b)
+
+  prove every factor: Int {
+    if factor > 1 and a % factor == 0 and b % factor == 0 { remainder % factor == 0 }
+  } by {
+    prove remainder == (a / factor - quotient * (b / factor)) * factor
+  }
 }
 
 pub fn Point.describe(self) -> Text { "{fraction(@x, @scale)} east, {fraction(@y, @scale)} north" }
