@@ -13,7 +13,13 @@ pub Entry is Json
 pub Diary is Json
 
 pub fn Entry.allows(self, lettuce: Lettuce) -> Bool {
+  claim result == (@picked == lettuce or (@picked is none and not @crossed.has(lettuce)))
+
   if @picked is some(picked) { lettuce == picked } else { not @crossed.has(lettuce) }
+}
+
+pub spec fn Entry.leaves_only(self, only: Lettuce) -> Bool {
+  every lettuce: Lettuce { @allows(lettuce) == (lettuce == only) }
 }
 
 pub fn Entry.open(self) -> List<Lettuce> {
@@ -24,20 +30,29 @@ pub fn Entry.open(self) -> List<Lettuce> {
 
 // The day's lettuce, if it has been picked or is the only one that isn't crossed out.
 pub fn Entry.settled(self) -> Lettuce? {
-  claim if result is some(only) {
-    every lettuce: Lettuce { @allows(lettuce) == (lettuce == only) }
-  }
+  claim every lettuce: Lettuce { (result == lettuce) == @leaves_only(lettuce) }
 
   open = @open()
   if open.size == 1 { open[0] } else { none }
 }
 
 pub fn Entry.pick(edit self, lettuce: Lettuce) {
+  claim @leaves_only(lettuce)
+  claim every other: Lettuce {
+    @crossed.has(other) == (other != lettuce and old @crossed.has(other))
+  }
+
   @picked = lettuce
   @crossed.retain(other => other != lettuce)
 }
 
 pub fn Entry.cross_out(edit self, lettuce: Lettuce) {
+  claim not @allows(lettuce)
+  claim @picked == if old @picked == lettuce { none } else { old @picked }
+  claim every other: Lettuce {
+    @crossed.has(other) == (other == lettuce or old @crossed.has(other))
+  }
+
   if @picked == lettuce { @picked = none }
   if not @crossed.has(lettuce) { @crossed.push(lettuce) }
 }

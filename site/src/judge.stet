@@ -22,7 +22,7 @@ pub spec fn is_faultless(diary: Diary, answer: [Lettuce]) -> Bool {
 pub fn is_solved(puzzle: Puzzle, diary: Diary) -> Bool {
   require diary.entries.size == puzzle.answer.size
   claim result
-    == every i in 0..puzzle.answer.size { diary.entries[i].settled() == puzzle.answer[i] }
+    == every i in 0..puzzle.answer.size { diary.entries[i].leaves_only(puzzle.answer[i]) }
 
   diary.trail() == puzzle.answer
 }
