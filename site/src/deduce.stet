@@ -2,14 +2,58 @@
 // a time, and rules out a lettuce if none of its quarters is left in the sighting. It never
 // guesses.
 import ./garden { Day, Lettuce, max_days }
-import ./quarters { Square, nested, quarters_tell_the_days, side, whole_garden }
-import ./sighting { Sighting, fits }
+import ./quarters {
+  Square, nested, other_days_move_no_quarter, quarters_tell_the_days, side, whole_garden,
+}
+import ./sighting { Sighting, fits, light_spreads_outward, lights }
 
 // The lettuces that are still possible on each day, with day 1 first.
 pub type Options = List<List<Lettuce>>
 
 pub spec fn allows(options: Options, trail: [Lettuce]) -> Bool {
   trail.size == options.size and every i in 0..trail.size { options[i].has(trail[i]) }
+}
+
+// The options allow the trail's last few days, up to and including `day`.
+spec fn allows_days(options: Options, trail: [Lettuce], day: Day, levels: Day) -> Bool {
+  levels <= day <= trail.size
+    and day <= options.size
+    and every i in day - levels..day { options[i].has(trail[i]) }
+}
+
+// The lens fills in the smallest square that this trail leads to: the sighting lights it, and the
+// options allow each of its days.
+pub spec fn is_filled(sighting: Sighting, options: Options, trail: [Lettuce]) -> Bool {
+  allows_days(options, trail, sighting.day, sighting.depth)
+    and lights(sighting, nested(trail, sighting.day, sighting.depth))
+}
+
+// Some quarter that stands for this lettuce on this day has a filled square in it.
+pub spec fn has_filled_square(
+  sighting: Sighting,
+  options: Options,
+  day: Day,
+  lettuce: Lettuce,
+) -> Bool {
+  1 <= day <= sighting.day and any trail: List<Lettuce> {
+    is_filled(sighting, options, trail) and trail[day - 1] == lettuce
+  }
+}
+
+proof fn lights_each_level(sighting: Sighting, trail: [Lettuce], level: Day) {
+  require level <= sighting.depth and sighting.day <= trail.size
+  require lights(sighting, nested(trail, sighting.day, sighting.depth))
+  claim lights(sighting, nested(trail, sighting.day, level))
+  decreases sighting.depth - level
+
+  if level < sighting.depth {
+    lights_each_level(sighting, trail, level + 1)
+    light_spreads_outward(
+      sighting,
+      nested(trail, sighting.day, level),
+      trail[sighting.day - level - 1],
+    )
+  }
 }
 
 pub fn all_open(days: Day) -> Options {
@@ -35,11 +79,45 @@ pub fn leads_in(sighting: Sighting, options: Options, square: Square, level: Day
     quarters_tell_the_days(trail, sighting.day, level)
   }
 
+  // It finds a filled square just if there is one.
+  claim every trail: List<Lettuce> {
+    if is_filled(sighting, options, trail) and square == nested(trail, sighting.day, level) {
+      result
+    }
+  } by {
+    lights_each_level(sighting, trail, level)
+  }
+
+  claim every trail: List<Lettuce> {
+    if result
+        and allows_days(options, trail, sighting.day, level)
+        and square == nested(trail, sighting.day, level) {
+      any found: List<Lettuce> { is_filled(sighting, options, found) }
+    }
+  }
+
   if not sighting.touches(square) { return false }
   if level == sighting.depth { return true }
-  options[sighting.day - level - 1].any(
-    lettuce => leads_in(sighting, options, square.quarter(lettuce), level + 1)
-  )
+  at = sighting.day - level - 1
+  for lettuce in options[at] {
+    if leads_in(sighting, options, square.quarter(lettuce), level + 1) {
+      prove every trail: List<Lettuce> {
+        if allows_days(options, trail, sighting.day, level)
+            and square == nested(trail, sighting.day, level) {
+          any found: List<Lettuce> { is_filled(sighting, options, found) }
+        }
+      } by {
+        spec deeper = trail.with_item_at(at, lettuce)
+        other_days_move_no_quarter(trail, deeper, sighting.day, level)
+        prove allows_days(options, deeper, sighting.day, level + 1)
+        prove square.quarter(lettuce) == nested(deeper, sighting.day, level + 1)
+      }
+
+      return true
+    }
+  }
+
+  false
 }
 
 // Whether the sighting still has room for the snail. If it hasn't, the options hold a mistake.
@@ -49,6 +127,11 @@ pub fn has_room(sighting: Sighting, options: Options) -> Bool {
     if fits(sighting, trail) and allows(options, trail) { result }
   }
 
+  claim result == any trail: List<Lettuce> { is_filled(sighting, options, trail) }
+
+  spec start = List.filled(sighting.day, Lettuce.lollo)
+  prove allows_days(options, start, sighting.day, 0)
+    and whole_garden == nested(start, sighting.day, 0)
   leads_in(sighting, options, whole_garden, 0)
 }
 
@@ -59,9 +142,33 @@ pub fn ruled_out(sighting: Sighting, options: Options, day: Day) -> List<Lettuce
     if fits(sighting, trail) and allows(options, trail) { not result.has(trail[day - 1]) }
   }
 
+  claim if day >= sighting.first_day() {
+    every lettuce: Lettuce {
+      result.has(lettuce)
+        == (options[day - 1].has(lettuce)
+          and not has_filled_square(sighting, options, day, lettuce))
+    }
+  }
+
   var supposed = copy options, wrong = List<Lettuce>()
-  for lettuce in options[day - 1] {
+  for at, lettuce in options[day - 1] {
+    invariant supposed.size == options.size
+      and every i in 0..options.size { i == day - 1 or supposed[i] == options[i] }
+    invariant if day >= sighting.first_day() {
+      every it: Lettuce {
+        wrong.has(it)
+          == (options[day - 1][..at].has(it) and not has_filled_square(sighting, options, day, it))
+      }
+    }
+
     supposed[day - 1] = [lettuce]
+    prove if day >= sighting.first_day() {
+      every trail: List<Lettuce> {
+        is_filled(sighting, supposed, trail)
+          == (is_filled(sighting, options, trail) and trail[day - 1] == lettuce)
+      }
+    }
+
     if not has_room(sighting, supposed) { wrong.push(lettuce) }
   }
 

@@ -71,7 +71,14 @@ pub fn Entry.toggle_cross(edit self, lettuce: Lettuce) {
 
 pub fn Diary.blank(days: Day) -> Diary { Diary { entries: List.filled(days, Entry {}) } }
 
-pub fn Diary.options(self) -> Options { @entries.map(entry => entry.open()) }
+pub fn Diary.options(self) -> Options {
+  claim result.size == @entries.size
+  claim every i in 0..result.size {
+    every lettuce: Lettuce { result[i].has(lettuce) == @entries[i].allows(lettuce) }
+  }
+
+  @entries.map(entry => entry.open())
+}
 
 // The trail from day 1, as far as it's settled without a gap.
 pub fn Diary.trail(self) -> List<Lettuce> {

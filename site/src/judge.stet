@@ -1,6 +1,6 @@
 // What the page may tell a player about their diary: that it's solved, that it clashes with a
 // sighting, or where to look next.
-import ./deduce { allows, has_room, ruled_out }
+import ./deduce { allows, has_filled_square, has_room, ruled_out }
 import ./diary { Diary }
 import ./garden { Day, Lettuce, later_days_leave_no_trace }
 import ./puzzle { Puzzle }
@@ -52,12 +52,40 @@ pub fn standing(sighting: Sighting, diary: Diary) -> Standing {
   if its_days.all(entry => entry.settled() is not none) { :agrees } else { :open }
 }
 
+// The step crosses out something, and just those lettuces of its day that are still open, but whose
+// quarters hold none of its sighting's filled squares.
+spec fn is_read_off_the_lens(step: Step, puzzle: Puzzle, diary: Diary) -> Bool {
+  if step.sighting >= puzzle.sightings.size { return false }
+  sighting = puzzle.sightings[step.sighting]
+  sighting.first_day() <= step.day <= sighting.day
+    and not step.ruled_out.is_empty()
+    and every lettuce: Lettuce {
+      step.ruled_out.has(lettuce)
+        == (diary.entries[step.day - 1].allows(lettuce)
+          and not has_filled_square(sighting, diary.options(), step.day, lettuce))
+    }
+}
+
+// The step's own sighting is reason enough: no trail that fits it and the diary has those lettuces.
+spec fn follows_from_its_sighting(step: Step, puzzle: Puzzle, diary: Diary) -> Bool {
+  every trail: List<Lettuce> {
+    if fits(puzzle.sightings[step.sighting], trail) and is_faultless(diary, trail) {
+      not step.ruled_out.has(trail[step.day - 1])
+    }
+  }
+}
+
 // Points out the first mistake, or else the next deduction. It's none once the puzzle is solved.
 pub fn hint(puzzle: Puzzle, diary: Diary) -> Hint? {
   require diary.entries.size == puzzle.answer.size
   claim (result is some(:mistake(_))) == not is_faultless(diary, puzzle.answer)
   claim if result is some(:mistake(day)) {
     not diary.entries[day - 1].allows(puzzle.answer[day - 1])
+      and every i in 0..day - 1 { diary.entries[i].allows(puzzle.answer[i]) }
+  }
+
+  claim if result is some(:step(step)) {
+    is_read_off_the_lens(step, puzzle, diary) and follows_from_its_sighting(step, puzzle, diary)
   }
 
   // Following a hint never crosses out the true lettuce.
@@ -73,7 +101,9 @@ pub fn hint(puzzle: Puzzle, diary: Diary) -> Hint? {
 // Larger quarters are easier to see, so this tries every sighting's own day before the day before.
 fn easiest_step(puzzle: Puzzle, diary: Diary) -> Step? {
   proved require is_faultless(diary, puzzle.answer)
-  claim if result is some(step) { not step.ruled_out.has(puzzle.answer[step.day - 1]) }
+  claim if result is some(step) {
+    is_read_off_the_lens(step, puzzle, diary) and follows_from_its_sighting(step, puzzle, diary)
+  }
 
   options = diary.options()
   for days_back in 0..puzzle.days() {

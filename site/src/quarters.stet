@@ -41,6 +41,15 @@ pub spec fn nested(trail: [Lettuce], day: Day, levels: Day) -> Square {
   nested(trail, day, levels - 1).quarter(trail[day - levels])
 }
 
+// A nested quarter depends on its own days, and on no others.
+pub proof fn other_days_move_no_quarter(one: [Lettuce], other: [Lettuce], day: Day, levels: Day) {
+  require levels <= day <= one.size and day <= other.size
+  require every i in day - levels..day { one[i] == other[i] }
+  claim nested(one, day, levels) == nested(other, day, levels)
+
+  if levels > 0 { other_days_move_no_quarter(one, other, day, levels - 1) }
+}
+
 // This is the idea of the whole puzzle. However many days back we look, the snail is in the nested
 // quarter that those days name, with the latest day as the largest.
 pub proof fn quarters_tell_the_days(trail: [Lettuce], day: Day, levels: Day) {

@@ -61,6 +61,29 @@ pub spec fn fits(sighting: Sighting, trail: [Lettuce]) -> Bool {
     and every strip in sighting.strips { is_inside(strip, place_after(trail, sighting.day)) }
 }
 
+// What a square measures at its corner that's nearest to a lettuce.
+spec fn corner_reading(measure: Measure, square: Square, corner: Lettuce) -> Int {
+  measure.east * (square.x + corner.east * square.size)
+    + measure.north * (square.y + corner.north * square.size)
+}
+
+// The strip and the square share some ground. An edge or a corner alone doesn't count.
+spec fn overlaps(strip: Strip, square: Square) -> Bool {
+  (any corner: Lettuce { strip.low < corner_reading(strip.measure, square, corner) })
+    and (any corner: Lettuce { corner_reading(strip.measure, square, corner) < strip.high })
+}
+
+// Some of the square is in the sighting.
+pub spec fn lights(sighting: Sighting, square: Square) -> Bool {
+  every strip in sighting.strips { overlaps(strip, square) }
+}
+
+// What lights a quarter lights the square that it's in.
+pub proof fn light_spreads_outward(sighting: Sighting, square: Square, lettuce: Lettuce) {
+  require square.size >= 2 and lights(sighting, square.quarter(lettuce))
+  claim lights(sighting, square)
+}
+
 // No resting place is on any edge, so it never matters whether a sighting includes its edges.
 pub proof fn never_on_an_edge(point: Point, measure: Measure, edge: Ticks) {
   claim reading(measure, point) != edge * point.scale
@@ -79,8 +102,8 @@ fn Strip.has(self, point: Point) -> Bool {
   @low * point.scale < side * @measure.at(point.x, point.y) < @high * point.scale
 }
 
-// Whether the strip and the square share any ground. An edge or a corner alone doesn't count.
 fn Strip.touches(self, square: Square) -> Bool {
+  claim result == overlaps(self, square)
   claim every point: Point {
     if is_inside(self, point) and is_within(square, point) { result }
   }
@@ -98,6 +121,11 @@ pub fn Sighting.is_true_of(self, trail: [Lettuce]) -> Bool {
 }
 
 pub fn Sighting.touches(self, square: Square) -> Bool {
+  claim result == lights(self, square)
+  claim every point: Point {
+    if is_within(square, point) and every strip in @strips { is_inside(strip, point) } { result }
+  }
+
   @strips.all(strip => strip.touches(square))
 }
 
