@@ -40,6 +40,46 @@ pub spec fn has_filled_square(
   }
 }
 
+// The sighting rules out no more of this day's lettuces.
+pub spec fn has_no_news(sighting: Sighting, options: Options, day: Day) -> Bool {
+  1 <= day <= options.size and every lettuce: Lettuce {
+    if options[day - 1].has(lettuce) { has_filled_square(sighting, options, day, lettuce) }
+  }
+}
+
+spec fn is_spent(sighting: Sighting, options: Options) -> Bool {
+  every day in sighting.first_day()..=sighting.day { has_no_news(sighting, options, day) }
+}
+
+// A player with these options has nothing left to deduce.
+pub spec fn is_stuck(sightings: [Sighting], options: Options) -> Bool {
+  every sighting in sightings { is_spent(sighting, options) }
+}
+
+pub spec fn includes(wider: Options, narrower: Options) -> Bool {
+  wider.size == narrower.size and every i in 0..wider.size {
+    every lettuce: Lettuce {
+      if narrower[i].has(lettuce) { wider[i].has(lettuce) }
+    }
+  }
+}
+
+// Opening up the options empties no filled square.
+proof fn stays_filled(
+  sighting: Sighting,
+  narrower: Options,
+  wider: Options,
+  day: Day,
+  lettuce: Lettuce,
+) {
+  require includes(wider, narrower) and has_filled_square(sighting, narrower, day, lettuce)
+  claim has_filled_square(sighting, wider, day, lettuce)
+
+  prove every trail: List<Lettuce> {
+    if is_filled(sighting, narrower, trail) { is_filled(sighting, wider, trail) }
+  }
+}
+
 proof fn lights_each_level(sighting: Sighting, trail: [Lettuce], level: Day) {
   require level <= sighting.depth and sighting.day <= trail.size
   require lights(sighting, nested(trail, sighting.day, sighting.depth))
@@ -187,6 +227,11 @@ pub fn deduce(sightings: [Sighting], days: Day) -> Options {
     }
   }
 
+  // It gets no further than a player can, whatever order they read the sightings in.
+  claim every left: Options {
+    if left.size == days and is_stuck(sightings, left) { includes(result, left) }
+  }
+
   var options = all_open(days), is_changing = true
   while is_changing {
     is_changing = false
@@ -206,9 +251,27 @@ fn narrow(edit options: Options, sighting: Sighting) -> Bool {
     if fits(sighting, trail) and allows(old options, trail) { allows(options, trail) }
   }
 
+  claim every left: Options {
+    if is_spent(sighting, left) and includes(old options, left) { includes(options, left) }
+  }
+
   var has_changed = false
   for day in sighting.first_day()..=sighting.day {
     wrong = ruled_out(sighting, options, day)
+    prove every left: Options {
+      if is_spent(sighting, left) and includes(options, left) {
+        every lettuce: Lettuce {
+          if left[day - 1].has(lettuce) { not wrong.has(lettuce) }
+        }
+      }
+    } by {
+      prove every lettuce: Lettuce {
+        if left[day - 1].has(lettuce) { has_filled_square(sighting, options, day, lettuce) }
+      } by {
+        stays_filled(sighting, left, options, day, lettuce)
+      }
+    }
+
     options[day - 1].retain(lettuce => not wrong.has(lettuce))
     if not wrong.is_empty() { has_changed = true }
   }

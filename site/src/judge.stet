@@ -1,6 +1,6 @@
 // What the page may tell a player about their diary: that it's solved, that it clashes with a
 // sighting, or where to look next.
-import ./deduce { allows, has_filled_square, has_room, ruled_out }
+import ./deduce { allows, has_filled_square, has_no_news, has_room, is_stuck, ruled_out }
 import ./diary { Diary }
 import ./garden { Day, Lettuce, later_days_leave_no_trace }
 import ./puzzle { Puzzle }
@@ -19,10 +19,15 @@ pub spec fn is_faultless(diary: Diary, answer: [Lettuce]) -> Bool {
     and every i in 0..answer.size { diary.entries[i].allows(answer[i]) }
 }
 
+// The diary has left each day its true lettuce, and no other.
+pub spec fn is_finished(diary: Diary, answer: [Lettuce]) -> Bool {
+  diary.entries.size == answer.size
+    and every i in 0..answer.size { diary.entries[i].leaves_only(answer[i]) }
+}
+
 pub fn is_solved(puzzle: Puzzle, diary: Diary) -> Bool {
   require diary.entries.size == puzzle.answer.size
-  claim result
-    == every i in 0..puzzle.answer.size { diary.entries[i].leaves_only(puzzle.answer[i]) }
+  claim result == is_finished(diary, puzzle.answer)
 
   diary.trail() == puzzle.answer
 }
@@ -78,6 +83,11 @@ spec fn follows_from_its_sighting(step: Step, puzzle: Puzzle, diary: Diary) -> B
 // Points out the first mistake, or else the next deduction. It's none once the puzzle is solved.
 pub fn hint(puzzle: Puzzle, diary: Diary) -> Hint? {
   require diary.entries.size == puzzle.answer.size
+  claim never panics except ["deep recursion"]
+  claim terminates
+
+  // There's always a next hint, until the diary is finished.
+  claim (result is none) == is_finished(diary, puzzle.answer)
   claim (result is some(:mistake(_))) == not is_faultless(diary, puzzle.answer)
   claim if result is some(:mistake(day)) {
     not diary.entries[day - 1].allows(puzzle.answer[day - 1])
@@ -101,13 +111,24 @@ pub fn hint(puzzle: Puzzle, diary: Diary) -> Hint? {
 // Larger quarters are easier to see, so this tries every sighting's own day before the day before.
 fn easiest_step(puzzle: Puzzle, diary: Diary) -> Step? {
   proved require is_faultless(diary, puzzle.answer)
+  claim if result is none { is_stuck(puzzle.sightings, diary.options()) }
   claim if result is some(step) {
     is_read_off_the_lens(step, puzzle, diary) and follows_from_its_sighting(step, puzzle, diary)
   }
 
   options = diary.options()
   for days_back in 0..puzzle.days() {
+    invariant every it in puzzle.sightings {
+      every day in max(it.first_day(), it.day - days_back + 1)..=it.day {
+        has_no_news(it, options, day)
+      }
+    }
+
     for i, sighting in puzzle.sightings {
+      invariant every it in puzzle.sightings[..i] {
+        days_back >= it.depth or has_no_news(it, options, it.day - days_back)
+      }
+
       if days_back >= sighting.depth { continue }
       day = sighting.day - days_back
       wrong = ruled_out(sighting, options, day)

@@ -1,5 +1,5 @@
 // A puzzle, and the rules that every puzzle keeps, whoever set it.
-import ./deduce { deduce }
+import ./deduce { Options, deduce, is_stuck }
 import ./garden { Day, Lettuce, max_days }
 import ./sighting { Sighting, fits }
 
@@ -15,6 +15,16 @@ pub type Puzzle { pub readonly answer: List<Lettuce>, pub readonly sightings: Li
   claim every trail: List<Lettuce> {
     if trail.size == @answer.size and every sighting in @sightings { fits(sighting, trail) } {
       trail == @answer
+    }
+  }
+  // Nobody has to guess. Deductions only run out when no wrong lettuce is left.
+  claim every left: Options {
+    if left.size == @answer.size and is_stuck(@sightings, left) {
+      every i in 0..left.size {
+        every lettuce: Lettuce {
+          if left[i].has(lettuce) { lettuce == @answer[i] }
+        }
+      }
     }
   }
   // On most days nobody saw the snail, so those have to be deduced from later ones.
