@@ -1,7 +1,7 @@
 // The state of one puzzle while it's being played.
 import extra/undo
 import ./catalog { PuzzleId }
-import ./diary { Diary, Entry }
+import ./diary { Diary }
 import ./garden { Day, Lettuce }
 import ./judge { Hint, Step }
 import ./progress
@@ -52,10 +52,7 @@ pub helper game(id: PuzzleId) {
 
   pub fn follow_hint() {
     given = @hint else return
-    write(it => match given {
-      :mistake(day) => it.entries[day - 1] = Entry {}
-      :step(step) => for lettuce in step.ruled_out { it.entries[step.day - 1].cross_out(lettuce) }
-    })
+    write(it => it = judge.followed(it, given))
   }
 
   // A hint is about the diary as it was, so it goes when that changes. If another tab made the

@@ -1,7 +1,7 @@
 // What the page may tell a player about their diary: that it's solved, that it clashes with a
 // sighting, or where to look next.
 import ./deduce { allows, has_filled_square, has_no_news, has_room, is_stuck, ruled_out }
-import ./diary { Diary }
+import ./diary { Diary, Entry }
 import ./garden { Day, Lettuce, later_days_leave_no_trace }
 import ./puzzle { Puzzle }
 import ./sighting { Sighting, fits }
@@ -12,6 +12,13 @@ pub type Standing = open | agrees | clashes
 pub data Step { sighting: Size, day: Day, ruled_out: List<Lettuce> }
 
 pub type Hint = mistake(Day) | step(Step)
+
+fn Hint.day(self) -> Day {
+  match self {
+    :mistake(day) => day
+    :step(step) => step.day
+  }
+}
 
 // The diary has ruled out no day's true lettuce.
 pub spec fn is_faultless(diary: Diary, answer: [Lettuce]) -> Bool {
@@ -88,6 +95,7 @@ pub fn hint(puzzle: Puzzle, diary: Diary) -> Hint? {
 
   // There's always a next hint, until the diary is finished.
   claim (result is none) == is_finished(diary, puzzle.answer)
+  claim if result is some(given) { 1 <= given.day() <= puzzle.answer.size }
   claim (result is some(:mistake(_))) == not is_faultless(diary, puzzle.answer)
   claim if result is some(:mistake(day)) {
     not diary.entries[day - 1].allows(puzzle.answer[day - 1])
@@ -137,4 +145,78 @@ fn easiest_step(puzzle: Puzzle, diary: Diary) -> Step? {
   }
 
   none
+}
+
+// Clears the day that a hint says is wrong, or crosses out the lettuces that it rules out.
+pub fn followed(take diary: Diary, given: Hint) -> Diary {
+  require 1 <= given.day() <= diary.entries.size
+  claim never panics
+  claim terminates
+
+  spec at = given.day() - 1
+  claim result.entries == (old diary).entries.with_item_at(at, result.entries[at])
+  claim if given is :mistake(_) { result.entries[at] == Entry {} }
+  claim if given is :step(step) and (old diary).entries[at].picked is none {
+    every lettuce: Lettuce {
+      result.entries[at].allows(lettuce)
+        == ((old diary).entries[at].allows(lettuce) and not step.ruled_out.has(lettuce))
+    }
+  }
+
+  match given {
+    :mistake(day) => diary.entries[day - 1] = Entry {}
+    :step(step) => for lettuce in step.ruled_out { diary.entries[step.day - 1].cross_out(lettuce) }
+  }
+
+  diary
+}
+
+// A hint for each wrong lettuce that's still open. A day with a mistake has to be cleared first.
+spec fn hints_for_day(entry: Entry, truth: Lettuce) -> Int {
+  claim 0 <= result <= 4
+
+  if not entry.allows(truth) { return 4 }
+  Lettuce.all.count(lettuce => entry.allows(lettuce)) - 1
+}
+
+spec fn hints_to_go(diary: Diary, answer: [Lettuce]) -> Int {
+  require diary.entries.size == answer.size
+  claim 0 <= result <= 4 * answer.size
+
+  range_list(0, answer.size).sum(i => hints_for_day(diary.entries[i], answer[i]))
+}
+
+// So from any diary, right or wrong, four hints for each day are enough to finish.
+pub proof fn each_hint_brings_the_end_closer(puzzle: Puzzle, diary: Diary) {
+  require diary.entries.size == puzzle.answer.size
+  claim if hint(puzzle, diary) is some(given) and followed(diary, given) returns after {
+    hints_to_go(after, puzzle.answer) < hints_to_go(diary, puzzle.answer)
+  }
+
+  if hint(puzzle, diary) is some(given) and followed(diary, given) returns after {
+    at = given.day() - 1
+    (before, truth) = (diary.entries[at], puzzle.answer[at])
+    if given is :step(step) {
+      prove step.ruled_out.has(step.ruled_out[0])
+      prove before.allows(truth) and before.picked is none
+      a_cross_saves_a_hint(before, after.entries[at], truth, step.ruled_out[0])
+    }
+
+    prove hints_for_day(after.entries[at], truth) < hints_for_day(before, truth)
+    sum_differs_at(
+      range_list(0, puzzle.answer.size),
+      at,
+      i => hints_for_day(after.entries[i], puzzle.answer[i]),
+      i => hints_for_day(diary.entries[i], puzzle.answer[i]),
+    )
+  }
+}
+
+proof fn a_cross_saves_a_hint(before: Entry, after: Entry, truth: Lettuce, crossed: Lettuce) {
+  require every lettuce: Lettuce {
+    if after.allows(lettuce) { before.allows(lettuce) }
+  }
+
+  require after.allows(truth) and before.allows(crossed) and not after.allows(crossed)
+  claim hints_for_day(after, truth) < hints_for_day(before, truth)
 }

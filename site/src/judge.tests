@@ -25,6 +25,21 @@ test "hints finish any puzzle, from any right marks" (id: PuzzleId, marks: List<
   expect puzzle.sightings.all(sighting => standing(sighting, diary) == :agrees)
 }
 
+test "hints finish a puzzle from any marks, right or wrong" (
+  number: u8,
+  marks: List<(u8, Lettuce, Bool)>,
+) {
+  puzzle = PuzzleId.garden(:stroll, Int(number) + 1).puzzle()
+  var diary = Diary.blank(5)
+  for (at, lettuce, is_pick) in marks {
+    edit entry = diary.entries[Int(at) % 5]
+    if is_pick { entry.toggle_pick(lettuce) } else { entry.toggle_cross(lettuce) }
+  }
+
+  for _ in 0..4 * 5 { diary = followed(diary, hint(puzzle, diary) else break) }
+  expect diary.trail() == puzzle.answer
+}
+
 test "a full diary with one wrong day clashes with some sighting, and the hint names that day" {
   puzzle = PuzzleId.garden(:fortnight, 1).puzzle()
   (day, lettuce) = (each(1..=14), each(Lettuce.all))
