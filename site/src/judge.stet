@@ -1,10 +1,11 @@
 // What the page may tell a player about their diary: that it's solved, that it clashes with a
 // sighting, or where to look next.
-import ./deduce { allows, has_filled_square, has_no_news, has_room, is_stuck, ruled_out }
+import ./deduce { allows, has_filled_square, has_no_news, has_room, is_filled, is_stuck, ruled_out }
 import ./diary { Diary, Entry }
 import ./garden { Day, Lettuce, later_days_leave_no_trace }
-import ./puzzle { Puzzle }
-import ./sighting { Sighting, fits }
+import ./puzzle { Puzzle, every_day_is_spoken_of }
+import ./quarters { other_days_move_no_quarter }
+import ./sighting { Sighting, fits, only_bands_cut_squares }
 
 pub type Standing = open | agrees | clashes
 
@@ -39,6 +40,11 @@ pub fn is_solved(puzzle: Puzzle, diary: Diary) -> Bool {
   diary.trail() == puzzle.answer
 }
 
+// Each day from `first` to `last` has just one lettuce left.
+spec fn has_settled(diary: Diary, first: Int, last: Int) -> Bool {
+  every i in first - 1..last { diary.entries[i].settled() is not none }
+}
+
 // This goes by the sighting and the diary alone, so it gives nothing of the answer away.
 pub fn standing(sighting: Sighting, diary: Diary) -> Standing {
   require sighting.day <= diary.entries.size
@@ -48,12 +54,38 @@ pub fn standing(sighting: Sighting, diary: Diary) -> Standing {
     if fits(sighting, answer) and is_faultless(diary, answer) { result != :clashes }
   }
 
+  // Once the diary has every day up to the sighting's, the snail's exact place decides.
+  claim every trail: List<Lettuce> {
+    if sighting.day <= trail.size
+        and every i in 0..sighting.day { diary.entries[i].leaves_only(trail[i]) } {
+      result == if fits(sighting, trail) { :agrees } else { :clashes }
+    }
+  }
+
+  // Until then it goes by the lens. A tick means that its days are settled, on a filled square.
+  spec is_any_filled = any trail: List<Lettuce> { is_filled(sighting, diary.options(), trail) }
+  claim if not has_settled(diary, 1, sighting.day) {
+    (result == :clashes) == not is_any_filled
+      and (result == :agrees)
+        == (is_any_filled and has_settled(diary, sighting.first_day(), sighting.day))
+  }
+
+  // A tick on a stripe or a bed is final: it's true of every trail that the diary still allows.
+  claim every trail: List<Lettuce> {
+    if result == :agrees and sighting.shape() != :band and is_faultless(diary, trail) {
+      fits(sighting, trail)
+    }
+  }
+
   trail = diary.trail()
   if trail.size >= sighting.day {
-    prove every answer: List<Lettuce> {
-      if is_faultless(diary, answer) { fits(sighting, answer) == fits(sighting, trail) }
+    prove every other: List<Lettuce> {
+      if sighting.day <= other.size
+          and every i in 0..sighting.day { diary.entries[i].allows(other[i]) } {
+        fits(sighting, other) == fits(sighting, trail)
+      }
     } by {
-      later_days_leave_no_trace(trail, answer, sighting.day)
+      later_days_leave_no_trace(trail, other, sighting.day)
     }
 
     return if sighting.is_true_of(trail) { :agrees } else { :clashes }
@@ -61,7 +93,52 @@ pub fn standing(sighting: Sighting, diary: Diary) -> Standing {
 
   if not has_room(sighting, diary.options()) { return :clashes }
   its_days = diary.entries[sighting.first_day() - 1..sighting.day]
-  if its_days.all(entry => entry.settled() is not none) { :agrees } else { :open }
+  if not its_days.all(entry => entry.settled() is not none) { return :open }
+
+  proof one_square_is_left(sighting, diary)
+  :agrees
+}
+
+proof fn one_square_is_left(sighting: Sighting, diary: Diary) {
+  require sighting.day <= diary.entries.size
+    and has_settled(diary, sighting.first_day(), sighting.day)
+  require any trail: List<Lettuce> { is_filled(sighting, diary.options(), trail) }
+  claim every trail: List<Lettuce> {
+    if sighting.shape() != :band and is_faultless(diary, trail) { fits(sighting, trail) }
+  } by {
+    only_bands_cut_squares(sighting, trail)
+    prove every filled: List<Lettuce> {
+      if is_filled(sighting, diary.options(), filled) { fits(sighting, trail) }
+    } by {
+      other_days_move_no_quarter(filled, trail, sighting.day, sighting.depth)
+    }
+  }
+}
+
+// The card under a full diary that isn't solved says to look for a red mark, and there always is
+// one.
+pub proof fn a_full_wrong_diary_clashes(puzzle: Puzzle, diary: Diary) {
+  require diary.entries.size == puzzle.answer.size
+  require diary.settled_days() == puzzle.days() and not is_finished(diary, puzzle.answer)
+  claim any sighting in puzzle.sightings { standing(sighting, diary) == :clashes }
+
+  trail = diary.trail()
+  prove trail.size == puzzle.answer.size and trail != puzzle.answer
+}
+
+// Nobody is left with a tick on every sighting, and a puzzle that isn't solved.
+pub proof fn all_ticks_mean_solved(puzzle: Puzzle, diary: Diary) {
+  require diary.entries.size == puzzle.answer.size
+  claim is_finished(diary, puzzle.answer)
+    == every sighting in puzzle.sightings { standing(sighting, diary) == :agrees }
+
+  if every sighting in puzzle.sightings { standing(sighting, diary) == :agrees } {
+    prove every i in 0..puzzle.answer.size { diary.entries[i].settled() is not none } by {
+      every_day_is_spoken_of(puzzle, i + 1)
+    }
+
+    if not is_finished(diary, puzzle.answer) { a_full_wrong_diary_clashes(puzzle, diary) }
+  }
 }
 
 // The step crosses out something, and just those lettuces of its day that are still open, but whose

@@ -1,7 +1,7 @@
 // A puzzle, and the rules that every puzzle keeps, whoever set it.
-import ./deduce { Options, deduce, is_stuck }
+import ./deduce { Options, deduce, is_filled, is_stuck }
 import ./garden { Day, Lettuce, max_days }
-import ./sighting { Sighting, fits }
+import ./sighting { Sighting, fits, lights_the_snail }
 
 pub const most_sightings = 12
 
@@ -57,3 +57,21 @@ pub fn Puzzle.checked(answer: [Lettuce], sightings: [Sighting]) -> Puzzle? {
 }
 
 pub fn Puzzle.days(self) -> Day { @answer.size }
+
+// If no sighting spoke of a day, a player could be stuck with that day still open.
+pub proof fn every_day_is_spoken_of(puzzle: Puzzle, day: Day) {
+  require 1 <= day <= puzzle.answer.size
+  claim any sighting in puzzle.sightings { sighting.first_day() <= day <= sighting.day }
+
+  if every sighting in puzzle.sightings { day < sighting.first_day() or sighting.day < day } {
+    spec left: Options = puzzle.answer
+      .map(lettuce => List.filled(1, lettuce))
+      .with_item_at(day - 1, [:romaine, :lollo])
+    prove every sighting in puzzle.sightings { is_filled(sighting, left, puzzle.answer) } by {
+      lights_the_snail(sighting, puzzle.answer)
+    }
+
+    prove is_stuck(puzzle.sightings, left)
+    prove left[day - 1].has(:romaine) and left[day - 1].has(:lollo)
+  }
+}

@@ -36,6 +36,7 @@ pub spec fn is_within(square: Square, point: Point) -> Bool {
 pub spec fn nested(trail: [Lettuce], day: Day, levels: Day) -> Square {
   require levels <= day <= trail.size
   claim result.size == side >> levels
+  claim result.x % result.size == 0 and result.y % result.size == 0
 
   if levels == 0 { return whole_garden }
   nested(trail, day, levels - 1).quarter(trail[day - levels])

@@ -1,6 +1,6 @@
 // What a witness can say: that on some day the snail rested in a stripe, a bed or a diagonal band.
 import ./garden { Day, Lettuce, Point, place_after, resting_place }
-import ./quarters { Square, is_within, side }
+import ./quarters { Square, is_within, nested, quarters_tell_the_days, side }
 
 // A diagonal's measure runs from minus one side to two sides.
 pub type Ticks = Int where -side <= it <= 2 * side
@@ -84,6 +84,38 @@ pub proof fn light_spreads_outward(sighting: Sighting, square: Square, lettuce: 
   claim lights(sighting, square)
 }
 
+// A true sighting lights the smallest square that the snail is in.
+pub proof fn lights_the_snail(sighting: Sighting, trail: [Lettuce]) {
+  require fits(sighting, trail)
+  claim lights(sighting, nested(trail, sighting.day, sighting.depth))
+
+  quarters_tell_the_days(trail, sighting.day, sighting.depth)
+  prove sighting.touches(nested(trail, sighting.day, sighting.depth))
+}
+
+// Only a band cuts through a smallest square. A stripe or a bed has all of each one that it lights.
+pub proof fn only_bands_cut_squares(sighting: Sighting, trail: [Lettuce]) {
+  require sighting.day <= trail.size and sighting.shape() != :band
+  claim fits(sighting, trail) == lights(sighting, nested(trail, sighting.day, sighting.depth))
+
+  quarters_tell_the_days(trail, sighting.day, sighting.depth)
+  spec square = nested(trail, sighting.day, sighting.depth)
+  prove every strip in sighting.strips {
+    is_inside(strip, place_after(trail, sighting.day)) == overlaps(strip, square)
+  } by {
+    straight_edges_cut_no_square(strip, square, sighting.depth, place_after(trail, sighting.day))
+  }
+}
+
+proof fn straight_edges_cut_no_square(strip: Strip, square: Square, depth: Day, point: Point) {
+  require strip.measure is :eastward | :northward and is_on_grid(strip, depth)
+  require square.size == side >> depth
+    and square.x % square.size == 0
+    and square.y % square.size == 0
+  require is_within(square, point)
+  claim is_inside(strip, point) == overlaps(strip, square)
+}
+
 // No resting place is on any edge, so it never matters whether a sighting includes its edges.
 pub proof fn never_on_an_edge(point: Point, measure: Measure, edge: Ticks) {
   claim reading(measure, point) != edge * point.scale
@@ -133,6 +165,9 @@ pub fn Sighting.touches(self, square: Square) -> Bool {
 pub fn Sighting.first_day(self) -> Day { @day - @depth + 1 }
 
 pub fn Sighting.shape(self) -> Shape {
+  claim (result == :band) == any strip in @strips { strip.measure is :sum | :difference }
+  claim (result == :bed) == (@strips.size == 2)
+
   if @strips.size > 1 { return :bed }
   if @strips.any(strip => strip.measure is :sum | :difference) { :band } else { :stripe }
 }
