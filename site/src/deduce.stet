@@ -15,7 +15,7 @@ pub spec fn allows(options: Options, trail: [Lettuce]) -> Bool {
 }
 
 // The options allow the trail's last few days, up to and including `day`.
-spec fn allows_days(options: Options, trail: [Lettuce], day: Day, levels: Day) -> Bool {
+pub spec fn allows_days(options: Options, trail: [Lettuce], day: Day, levels: Day) -> Bool {
   levels <= day <= trail.size
     and day <= options.size
     and every i in day - levels..day { options[i].has(trail[i]) }

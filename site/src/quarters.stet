@@ -21,9 +21,15 @@ pub fn Square.quarter(self, lettuce: Lettuce) -> Square {
 // The square that's reached by taking one quarter after another, from the largest down.
 pub fn square_at(path: [Lettuce]) -> Square {
   require path.size <= max_days
+  claim result == nested(path.reversed(), path.size, path.size)
 
   var square = whole_garden
-  for lettuce in path { square = square.quarter(lettuce) }
+  for level, lettuce in path {
+    invariant square == nested(path.reversed(), path.size, level)
+
+    square = square.quarter(lettuce)
+  }
+
   square
 }
 
