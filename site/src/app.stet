@@ -6,7 +6,10 @@ import widgets/toasts
 import widgets/tooltips
 import ./catalog { PuzzleId }
 import ./home { Home }
+import ./paint/lettering { CanvasLettering, Lettering }
 import ./play { Play }
+
+with Lettering = CanvasLettering {}
 
 live slug = router.query("puzzle") else ""
 

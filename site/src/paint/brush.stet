@@ -2,6 +2,7 @@
 import browser
 import math { tau }
 import ../garden { Lettuce }
+import ./lettering { Lettering, Words }
 import ./plane { Patch, Pixel, Spot, hedge_width, plot_size, whole_plot }
 
 // The canvas has this many of its own pixels to each of the picture's, to keep it sharp.
@@ -113,12 +114,8 @@ pub fn Brush.lettuce(self, lettuce: Lettuce, at: Pixel, radius: F64) {
   @pen.draw_image(picture, at.x - radius, at.y - radius, 2.0 * radius, 2.0 * radius)
 }
 
-pub fn Brush.write(self, text: Str, at: Pixel, size: F64, color: Str) {
-  @pen.font = "600 {size}px system-ui, sans-serif"
-  @pen.text_align = :center
-  @pen.text_baseline = :middle
-  @pen.fill_style = color
-  @pen.fill_text(text, at.x, at.y)
+pub fn Brush.write(self, text: Str, at: Pixel, size: F64, color: Str, is_sideways: Bool = false) {
+  Lettering.write(@pen, Words { text, at, size, color, opacity: @pen.global_alpha, is_sideways })
 }
 
 // Writes on a rounded label.

@@ -1,6 +1,5 @@
 // The parts of the garden that every picture has: the hedge, the lawn, the corners and the rulers.
 import browser
-import math { tau }
 import random
 import ../garden { Lettuce, fraction }
 import ../quarters { Square, side }
@@ -75,11 +74,8 @@ fn rulers(brush: Brush, shown: Square) {
     (east, north) = ruler_labels(shown, mark)
     brush.write(east, Pixel { x: hedge_width + along, y: picture_size - 32.0 }, 15.0, cream)
 
-    brush.pen.save()
-    brush.pen.translate(32.0, picture_size - hedge_width - along)
-    brush.pen.rotate(-tau / 4.0)
-    brush.write(north, Pixel { x: 0.0, y: 0.0 }, 15.0, cream)
-    brush.pen.restore()
+    beside = Pixel { x: 32.0, y: picture_size - hedge_width - along }
+    brush.write(north, beside, 15.0, cream, is_sideways: true)
   }
 }
 
