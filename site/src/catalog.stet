@@ -31,6 +31,9 @@ pub fn PuzzleId.parse(slug: Str) -> PuzzleId? {
   :garden(try Level.from_name(name), number)
 }
 
+// So no two puzzles share a link, or a saved diary.
+pub proof fn a_slug_names_its_puzzle(id: PuzzleId) { claim PuzzleId.parse(id.slug()) == id }
+
 pub fn PuzzleId.title(self) -> Text {
   match self {
     :lesson(lesson) => "Lesson {Int(lesson) + 1}: {lesson.title}"
