@@ -2,10 +2,8 @@
 // a time, and rules out a lettuce if none of its quarters is left in the sighting. It never
 // guesses.
 import ./garden { Day, Lettuce, max_days }
-import ./quarters {
-  Square, nested, other_days_move_no_quarter, quarters_tell_the_days, side, whole_garden,
-}
-import ./sighting { Sighting, fits, light_spreads_outward, lights }
+import ./quarters { Square, nested, other_days_move_no_quarter, side, whole_garden }
+import ./sighting { Sighting, fits, light_spreads_outward, lights, lights_the_snail }
 
 // The lettuces that are still possible on each day, with day 1 first.
 pub type Options = List<List<Lettuce>>
@@ -74,10 +72,6 @@ proof fn stays_filled(
 ) {
   require includes(wider, narrower) and has_filled_square(sighting, narrower, day, lettuce)
   claim has_filled_square(sighting, wider, day, lettuce)
-
-  prove every trail: List<Lettuce> {
-    if is_filled(sighting, narrower, trail) { is_filled(sighting, wider, trail) }
-  }
 }
 
 proof fn lights_each_level(sighting: Sighting, trail: [Lettuce], level: Day) {
@@ -116,7 +110,8 @@ pub fn leads_in(sighting: Sighting, options: Options, square: Square, level: Day
       result
     }
   } by {
-    quarters_tell_the_days(trail, sighting.day, level)
+    lights_the_snail(sighting, trail)
+    lights_each_level(sighting, trail, level)
   }
 
   // It finds a filled square just if there is one.
@@ -124,8 +119,6 @@ pub fn leads_in(sighting: Sighting, options: Options, square: Square, level: Day
     if is_filled(sighting, options, trail) and square == nested(trail, sighting.day, level) {
       result
     }
-  } by {
-    lights_each_level(sighting, trail, level)
   }
 
   claim every trail: List<Lettuce> {
@@ -139,7 +132,13 @@ pub fn leads_in(sighting: Sighting, options: Options, square: Square, level: Day
   if not sighting.touches(square) { return false }
   if level == sighting.depth { return true }
   at = sighting.day - level - 1
-  for lettuce in options[at] {
+  for tried, lettuce in options[at] {
+    invariant every trail: List<Lettuce> {
+      if is_filled(sighting, options, trail) and square == nested(trail, sighting.day, level) {
+        not options[at][..tried].has(trail[at])
+      }
+    }
+
     if leads_in(sighting, options, square.quarter(lettuce), level + 1) {
       prove every trail: List<Lettuce> {
         if allows_days(options, trail, sighting.day, level)
@@ -150,10 +149,16 @@ pub fn leads_in(sighting: Sighting, options: Options, square: Square, level: Day
         spec deeper = trail.with_item_at(at, lettuce)
         other_days_move_no_quarter(trail, deeper, sighting.day, level)
         prove allows_days(options, deeper, sighting.day, level + 1)
-        prove square.quarter(lettuce) == nested(deeper, sighting.day, level + 1)
       }
 
       return true
+    }
+
+    // No filled square lies that way, then.
+    prove every trail: List<Lettuce> {
+      if is_filled(sighting, options, trail) and square == nested(trail, sighting.day, level) {
+        trail[at] != lettuce
+      }
     }
   }
 
@@ -169,6 +174,7 @@ pub fn has_room(sighting: Sighting, options: Options) -> Bool {
 
   claim result == any trail: List<Lettuce> { is_filled(sighting, options, trail) }
 
+  // Any trail will do to start from, since the search chooses each of the sighting's days.
   spec start = List.filled(sighting.day, Lettuce.lollo)
   prove allows_days(options, start, sighting.day, 0)
     and whole_garden == nested(start, sighting.day, 0)
@@ -192,8 +198,6 @@ pub fn ruled_out(sighting: Sighting, options: Options, day: Day) -> List<Lettuce
 
   var supposed = copy options, wrong = List<Lettuce>()
   for at, lettuce in options[day - 1] {
-    invariant supposed.size == options.size
-      and every i in 0..options.size { i == day - 1 or supposed[i] == options[i] }
     invariant if day >= sighting.first_day() {
       every it: Lettuce {
         wrong.has(it)

@@ -122,19 +122,7 @@ fn greatest_common_divisor(a: Int, b: Int) -> Int {
   if b == 0 { return a }
   divisor = greatest_common_divisor(b, a % b)
   prove a / divisor == a / b * (b / divisor) + a % b / divisor
-  proof remainder_keeps_factors(a / divisor, b / divisor, a / b, a % b / divisor)
   divisor
-}
-
-proof fn remainder_keeps_factors(a: Int, b: Int, quotient: Int, remainder: Int) {
-  require a == quotient * b + remainder and share_no_factor(b, remainder)
-  claim share_no_factor(a, b)
-
-  prove every factor: Int {
-    if factor > 1 and a % factor == 0 and b % factor == 0 { remainder % factor == 0 }
-  } by {
-    prove remainder == (a / factor - quotient * (b / factor)) * factor
-  }
 }
 
 pub fn Point.describe(self) -> Text { "{fraction(@x, @scale)} east, {fraction(@y, @scale)} north" }

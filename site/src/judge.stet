@@ -275,11 +275,9 @@ pub proof fn each_hint_brings_the_end_closer(puzzle: Puzzle, diary: Diary) {
     (before, truth) = (diary.entries[at], puzzle.answer[at])
     if given is :step(step) {
       prove step.ruled_out.has(step.ruled_out[0])
-      prove before.allows(truth) and before.picked is none
       a_cross_saves_a_hint(before, after.entries[at], truth, step.ruled_out[0])
     }
 
-    prove hints_for_day(after.entries[at], truth) < hints_for_day(before, truth)
     sum_differs_at(
       range_list(0, puzzle.answer.size),
       at,

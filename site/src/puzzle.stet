@@ -71,7 +71,7 @@ pub proof fn every_day_is_spoken_of(puzzle: Puzzle, day: Day) {
       lights_the_snail(sighting, puzzle.answer)
     }
 
+    // That's stuck with two lettuces on a day, which a Puzzle rules out.
     prove is_stuck(puzzle.sightings, left)
-    prove left[day - 1].has(:romaine) and left[day - 1].has(:lollo)
   }
 }

@@ -95,8 +95,6 @@ fn add_tiles(
   if level == sighting.depth { return }
   day = sighting.day - level
   for at, lettuce in Lettuce.all {
-    invariant (old found).is_prefix_of(found)
-    invariant every tile in found { shows_some_trail(tile, sighting, options) }
     invariant every trail: List<Lettuce> {
       if leads_to(outer, is_outer_open, sighting, options, trail, level)
           and Int(trail[day - 1]) < at {
