@@ -29,21 +29,45 @@ solved even if you start it over.
 
 ## The rules that it keeps
 
-These are **proved**, for every input.
+These are **proved**, for every input. A *filled square* is one of a sighting's smallest quarters that
+the sighting covers some of, and whose days the diary still allows.
 
-| Rule | Where |
+| The garden | Where |
 |-|-|
-| A crawl exactly halves the distance to the lettuce. Places are fractions of whole numbers, and nothing is rounded. | `Point.halfway_to` |
-| The snail is in the nested quarter that its days name, with the latest day as the largest. | `quarters_tell_the_days` |
+| A crawl exactly halves the distance to the lettuce. Places are fractions of whole numbers, and nothing is rounded. | `Point.halfway_to`, `resting_place` |
+| A fraction is written exactly, and in its lowest terms. | `fraction` |
+| The snail is in the nested quarter that its days name, with the latest day as the largest. | `quarters_tell_the_days`, `square_at` |
 | No snail can rest on the edge of any sighting. It starts at (2/5, 1/5), so its measures keep a 5 in their denominators, and edges have only 2s. | `never_on_an_edge` |
-| In every puzzle, each sighting is true of the answer, and no other trail fits them all. | `Puzzle` |
-| In every puzzle, more than half of the days have no sighting. A place says nothing of the days after it, so those can only be deduced from later ones. | `Puzzle`, `later_days_leave_no_trace` |
-| A diary counts as solved just when every day is settled on its true lettuce. | `is_solved` |
-| A diary with no mistake never clashes with a sighting. | `standing` |
-| A hint reports a mistake just when there is one, names a day that's wrong, and never rules out a true lettuce. | `hint` |
+| A sighting is a stripe, a bed or a band, with its edges on the grid of its smallest quarters. Only a band cuts through one of those. | `Sighting`, `only_bands_cut_squares` |
+| The picture of a sighting is given every quarter, each with its own day and lettuce, and with whether it's lit and still allowed. | `tiles` |
 
-The rules on `Puzzle` are checked each time one is made, by a solver that's proved never to rule out
-a trail that fits. The setter itself isn't proved, and would panic rather than offer a bad puzzle.
+| Every puzzle | Where |
+|-|-|
+| Each sighting is true of the answer, and no other trail fits them all. | `Puzzle` |
+| More than half of the days have no sighting. A place says nothing of the days after it, so those can only be deduced from later ones. | `Puzzle`, `later_days_leave_no_trace` |
+| Nobody has to guess. Crossing out lettuces whose quarters have no filled square, in any order, goes on until no wrong lettuce is left. | `Puzzle` |
+| It has from 1 to 12 sightings, each with a witness of a different name. | `Puzzle`, `each_sighting_has_its_own_witness` |
+| Its name in an address, which its diary is also saved under, names no other puzzle. | `a_slug_names_its_puzzle` |
+
+| The diary | Where |
+|-|-|
+| A day is settled just when one lettuce is left. A diary is solved just when every day has only its true lettuce left. | `Entry.settled`, `is_solved` |
+| Once every day up to a sighting's is settled, it has a tick if the snail would be in it, and a red mark if not. | `standing` |
+| Until then, it has a red mark just when it has no filled square, and a tick just when its own days are settled on a filled square. | `standing` |
+| A tick on a stripe or a bed is true of every trail that the diary allows. One on a band can still turn red, since earlier days decide which side of its edge the snail is on. | `standing` |
+| A diary with no mistake has no red mark, and a full one that's wrong has at least one. Every sighting has a tick just when the puzzle is solved. | `standing`, `a_full_wrong_diary_clashes`, `all_ticks_mean_solved` |
+| There's a hint just when the diary isn't solved. It reports a mistake just when there is one, and names the first wrong day. | `hint` |
+| Any other hint rules out at least one lettuce: just those of its day that are still open, and have no filled square in the sighting that it names. It never rules out a true one. | `hint` |
+| Following the hints solves any diary, right or wrong, in at most four hints for each day. | `each_hint_brings_the_end_closer` |
+
+**Where the proofs stop.**
+
+- The rules on `Puzzle` are **checked each time one is made**, by `Puzzle.checked`. What's proved is
+  that anything which passes keeps them. The setter would panic rather than offer a bad puzzle.
+- They end at the values that the views and the canvas are given. None covers what's drawn, what a
+  click does, or which numbers go into a caption.
+- They're about calls that return, so they leave out a panic, or running out of stack or memory.
+  `stet prove` assumes nothing of this project's own code.
 
 These are **only tested**.
 
@@ -51,11 +75,11 @@ These are **only tested**.
   numbers, the browser sets that one too, and a search of every trail agrees with its answer.
 - In each garden, someone who reads one sighting at a time, as the hints do, needs every sighting.
   Someone who tries whole trails may not: Week no. 7 has a single answer without Robin's.
-- Hints can always finish a puzzle, and the filled squares show all that the solver uses. So nobody
-  has to guess.
-- A full diary that's wrong clashes with some sighting.
-- The page: marking, Undo, zooming, pointing, keys, saving, two tabs, the replay and a phone's layout.
-  The tests read the canvas's colors back, but the words on it have only been looked at.
+- The page: captions, marking, Undo, zooming, pointing, keys, saving, two tabs, the replay and a
+  phone's layout.
+- The canvas, on a few scenes. The tests read back its colors, and the words that it's told to write
+  and where: day labels, stops, rulers and lettuces' names. The shapes of the letters have only been
+  looked at.
 
 ## The code
 
