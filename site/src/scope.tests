@@ -58,6 +58,18 @@ test "a sighting says whether the diary agrees with it" {
   expect tab.is_visible("Your diary puts the snail somewhere else.")
 }
 
+// With Lollo on day 2, east + north is under 7/8 on day 5, whatever day 1 was.
+test "a band has no tick when the diary leaves the snail no way to be in it" {
+  tab = open_puzzle("lesson-4")
+  for cell in ["Day 5, Butterhead", "Day 4, Romaine", "Day 3, Lollo", "Day 2, Lollo"] {
+    tab.click(cell)
+  }
+
+  expect tab.attribute("Owl’s band on day 5", "aria-description") is none
+  tab.click("Day 2, Iceberg")
+  expect tab.attribute("Owl’s band on day 5", "aria-description") == "Agrees with your diary"
+}
+
 test "a sighting's button has a map of it, with north at the top" {
   tab = open_puzzle("lesson-1")
   expect tab.attribute(css(".map polygon"), "points") == "0.75,0.625 0.75,0.5 0.625,0.5 0.625,0.625"
