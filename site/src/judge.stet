@@ -70,11 +70,9 @@ pub fn standing(sighting: Sighting, diary: Diary) -> Standing {
         == (is_any_filled and has_settled(diary, sighting.first_day(), sighting.day))
   }
 
-  // A tick on a stripe or a bed is final: it's true of every trail that the diary still allows.
+  // A tick never misleads: it's true of every trail that the diary still allows.
   claim every trail: List<Lettuce> {
-    if result == :agrees and sighting.shape() != :band and is_faultless(diary, trail) {
-      fits(sighting, trail)
-    }
+    if result == :agrees and is_faultless(diary, trail) { fits(sighting, trail) }
   }
 
   trail = diary.trail()
