@@ -53,8 +53,8 @@ the sighting covers some of, and whose days the diary still allows.
 |-|-|
 | A day is settled just when one lettuce is left. A diary is solved just when every day has only its true lettuce left. | `Entry.settled`, `is_solved` |
 | Once every day up to a sighting's is settled, it has a tick if the snail would be in it, and a red mark if not. | `standing` |
-| Until then, it has a red mark just when it has no filled square, and a tick just when its own days are settled on a filled square. | `standing` |
-| A tick on a stripe or a bed is true of every trail that the diary allows. One on a band can still turn red, since earlier days decide which side of its edge the snail is on. | `standing` |
+| Until then, it has a red mark just when it has no filled square. It has a tick just when its own days are settled, each day before has a lettuce left, and the snail would be in it whichever of those it chose. | `standing` |
+| So a tick is true of every trail that the diary allows. A band's may have to wait, since earlier days decide which side of its edge the snail is on. | `standing` |
 | A diary with no mistake has no red mark, and a full one that's wrong has at least one. Every sighting has a tick just when the puzzle is solved. | `standing`, `a_full_wrong_diary_clashes`, `all_ticks_mean_solved` |
 | There's a hint just when the diary isn't solved. It reports a mistake just when there is one, and names the first wrong day. | `hint` |
 | Any other hint rules out at least one lettuce: just those of its day that are still open, and have no filled square in the sighting that it names. It never rules out a true one. | `hint` |
@@ -87,7 +87,7 @@ It's all in site/src.
 
 | Part | Files |
 |-|-|
-| Rules, with no vars or views | garden, quarters, sighting, deduce, puzzle, diary, judge |
+| Rules, with no vars or views | garden, quarters, sighting, deduce, certainty, puzzle, diary, judge |
 | Setting puzzles | witness, setter, catalog |
 | What a sighting shows and says | tiling, wording |
 | State | game, viewer, progress |

@@ -1,11 +1,11 @@
 // What the page may tell a player about their diary: that it's solved, that it clashes with a
 // sighting, or where to look next.
+import ./certainty { a_sure_sighting_has_a_filled_square, holds_every_trail, is_sure }
 import ./deduce { allows, has_filled_square, has_no_news, has_room, is_filled, is_stuck, ruled_out }
 import ./diary { Diary, Entry }
 import ./garden { Day, Lettuce, later_days_leave_no_trace }
 import ./puzzle { Puzzle, every_day_is_spoken_of }
-import ./quarters { other_days_move_no_quarter }
-import ./sighting { Sighting, fits, only_bands_cut_squares }
+import ./sighting { Sighting, fits }
 
 pub type Standing = open | agrees | clashes
 
@@ -62,12 +62,14 @@ pub fn standing(sighting: Sighting, diary: Diary) -> Standing {
     }
   }
 
-  // Until then it goes by the lens. A tick means that its days are settled, on a filled square.
+  // Until then, a red mark goes by the lens. A tick means that its days are settled, and that
+  // nothing which the diary allows on the days before can take the snail out of it.
   spec is_any_filled = any trail: List<Lettuce> { is_filled(sighting, diary.options(), trail) }
   claim if not has_settled(diary, 1, sighting.day) {
     (result == :clashes) == not is_any_filled
       and (result == :agrees)
-        == (is_any_filled and has_settled(diary, sighting.first_day(), sighting.day))
+        == (has_settled(diary, sighting.first_day(), sighting.day)
+          and is_sure(sighting, diary.options()))
   }
 
   // A tick never misleads: it's true of every trail that the diary still allows.
@@ -89,28 +91,11 @@ pub fn standing(sighting: Sighting, diary: Diary) -> Standing {
     return if sighting.is_true_of(trail) { :agrees } else { :clashes }
   }
 
+  proof a_sure_sighting_has_a_filled_square(sighting, diary.options())
   if not has_room(sighting, diary.options()) { return :clashes }
   its_days = diary.entries[sighting.first_day() - 1..sighting.day]
   if not its_days.all(entry => entry.settled() is not none) { return :open }
-
-  proof one_square_is_left(sighting, diary)
-  :agrees
-}
-
-proof fn one_square_is_left(sighting: Sighting, diary: Diary) {
-  require sighting.day <= diary.entries.size
-    and has_settled(diary, sighting.first_day(), sighting.day)
-  require any trail: List<Lettuce> { is_filled(sighting, diary.options(), trail) }
-  claim every trail: List<Lettuce> {
-    if sighting.shape() != :band and is_faultless(diary, trail) { fits(sighting, trail) }
-  } by {
-    only_bands_cut_squares(sighting, trail)
-    prove every filled: List<Lettuce> {
-      if is_filled(sighting, diary.options(), filled) { fits(sighting, trail) }
-    } by {
-      other_days_move_no_quarter(filled, trail, sighting.day, sighting.depth)
-    }
-  }
+  if holds_every_trail(sighting, diary.options()) { :agrees } else { :open }
 }
 
 // The card under a full diary that isn't solved says to look for a red mark, and there always is

@@ -60,7 +60,26 @@ test "the first hint is about a sighting's largest quarters" {
 test "a band that cuts the snail's square is judged by the snail's exact place, once that's known" {
   band = between(2, 1, :sum, 0, 2)
   expect standing(band, Diary.blank(2)) == :open
-  expect standing(band, Diary { entries: [Entry {}, Entry { picked: :romaine }] }) == :agrees
+  expect standing(band, Diary { entries: [Entry {}, Entry { picked: :romaine }] }) == :open
   expect standing(band, picking([:lollo, :romaine])) == :agrees
   expect standing(band, picking([:iceberg, :romaine])) == :clashes
+}
+
+test "a band has its tick as soon as no lettuce that's left could take the snail out of it" {
+  band = between(2, 1, :sum, 0, 2)
+  expect standing(band, Diary { entries: [Entry {}, Entry { picked: :lollo }] }) == :agrees
+
+  // In Romaine's quarter, only Iceberg on day 1 takes the snail over the edge.
+  for (crossed, expected) in [(Lettuce.iceberg, Standing.agrees), (Lettuce.lollo, Standing.open)] {
+    diary = Diary { entries: [Entry { crossed: [crossed] }, Entry { picked: :romaine }] }
+    expect standing(band, diary) == expected
+  }
+}
+
+test "no sighting has a tick while an earlier day has no lettuce left" {
+  stripe = between(2, 1, :eastward, 0, 1)
+  var diary = Diary { entries: [Entry {}, Entry { picked: :lollo }] }
+  expect standing(stripe, diary) == :agrees
+  for lettuce in Lettuce.all { diary.entries[0].cross_out(lettuce) }
+  expect standing(stripe, diary) == :open
 }
