@@ -71,3 +71,13 @@ test "a link to no puzzle says so, and shows the list" {
   expect tab.is_visible("That link doesn’t name a puzzle. Pick one from the list.")
   expect tab.count(css(".levels a")) == 4
 }
+
+// A tab that's frozen, or that Back returns to, may have missed another tab's save.
+test "a tab that missed another's marks doesn't erase them" {
+  tab = open_puzzle("lesson-1")
+  others = `{"diaries":{"lesson-1":{"entries":[{"picked":"iceberg"},{"crossed":["lollo"]},{}]}}}`
+  tab.store(:local, "halfway-to-the-lettuce", others, is_heard: false)
+  tab.click("Day 3, Lollo")
+  expect [row(tab, 1), row(tab, 2), row(tab, 3)] == [".O..", "..x.", "..O."]
+  expect tab.is_disabled("Undo")
+}
