@@ -71,6 +71,25 @@ pub fn Entry.toggle_cross(edit self, lettuce: Lettuce) {
 
 pub fn Diary.blank(days: Day) -> Diary { Diary { entries: List.filled(days, Entry {}) } }
 
+// This diary is the one that's saved, and `edited` is what a tab has made of the one that it `saw`.
+// The tab is behind if it has missed another's save.
+pub fn Diary.with_edits(self, saw: Diary, edited: Diary) -> Diary {
+  require saw.entries.size == @entries.size and edited.entries.size == @entries.size
+  claim result.entries.size == @entries.size
+
+  // Nobody's marks are written over unseen.
+  claim every i, entry in @entries {
+    if entry != saw.entries[i] { result.entries[i] == entry }
+  }
+
+  // Every other day is as the tab has it.
+  claim every i, entry in @entries {
+    if entry == saw.entries[i] { result.entries[i] == edited.entries[i] }
+  }
+
+  edited
+}
+
 pub fn Diary.options(self) -> Options {
   claim result.size == @entries.size
   claim every i in 0..result.size {

@@ -85,6 +85,6 @@ pub helper game(id: PuzzleId) {
 
   fn save(changed: Diary) {
     @last_saved = changed
-    progress.save(id, changed, judge.is_solved(@puzzle, changed))
+    progress.save(id, @puzzle, @diary, changed)
   }
 }

@@ -4,6 +4,8 @@ import storage
 import ./catalog { PuzzleId, gardens_per_level }
 import ./diary { Diary }
 import ./garden { Day }
+import ./judge
+import ./puzzle { Puzzle }
 import ./setter { Level }
 
 // Both go by a puzzle's slug. A puzzle stays solved even if its diary is rubbed out.
@@ -13,18 +15,19 @@ Progress is Json
 live saved = storage.slot("halfway-to-the-lettuce", Progress {})
 
 // A saved diary with the wrong number of days can't be this puzzle's, so it's passed over.
-pub fn diary_of(id: PuzzleId, days: Day) -> Diary {
-  if @saved.value.diaries.get(id.slug()) is some(diary) and diary.entries.size == days {
-    return diary
-  }
-
+fn Progress.diary_of(self, id: PuzzleId, days: Day) -> Diary {
+  if @diaries.get(id.slug()) is some(diary) and diary.entries.size == days { return diary }
   Diary.blank(days)
 }
 
-pub fn save(id: PuzzleId, diary: Diary, is_solved: Bool) {
+pub fn diary_of(id: PuzzleId, days: Day) -> Diary { @saved.value.diary_of(id, days) }
+
+// `edited` is what this tab has made of the diary that it `saw`.
+pub fn save(id: PuzzleId, puzzle: Puzzle, saw: Diary, edited: Diary) {
   @saved.change(it => {
+    diary = it.diary_of(id, puzzle.days()).with_edits(saw, edited)
+    if judge.is_solved(puzzle, diary) { it.solved.add(id.slug()) }
     it.diaries[id.slug()] = diary
-    if is_solved { it.solved.add(id.slug()) }
   })
 }
 

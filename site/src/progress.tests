@@ -81,3 +81,32 @@ test "a tab that missed another's marks doesn't erase them" {
   expect [row(tab, 1), row(tab, 2), row(tab, 3)] == [".O..", "..x.", "..O."]
   expect tab.is_disabled("Undo")
 }
+
+test "no way of changing the diary writes over a day that another tab has changed" {
+  tab = open_puzzle("lesson-1")
+  for target in ["Day 3, Lollo", "Day 1, Lollo", "Undo", "Hint"] { tab.click(target) }
+  tab.press("s")
+  others = `{"diaries":{"lesson-1":{"entries":[{"picked":"iceberg"},{},{"picked":"lollo"}]}}}`
+  tab.store(:local, "halfway-to-the-lettuce", others, is_heard: false)
+
+  (control, last_day) = each(
+    ("Day 3, Romaine", "O..."),
+    ("Day 1, Romaine", "..O."),
+    ("Write in", "...O"),
+    ("Clear day 3", "...."),
+    ("Start over", "...."),
+    ("Undo", "...."),
+    ("Redo", "..O."),
+  )
+  tab.click(control)
+  expect [row(tab, 1), row(tab, 2), row(tab, 3)] == [".O..", "....", last_day]
+}
+
+test "a puzzle that two tabs finish between them counts as solved" {
+  tab = open_puzzle("lesson-1")
+  others = `{"diaries":{"lesson-1":{"entries":[{"picked":"iceberg"},{"picked":"romaine"},{}]}}}`
+  tab.store(:local, "halfway-to-the-lettuce", others, is_heard: false)
+  tab.click("Day 3, Butterhead")
+  tab.click("All gardens")
+  expect text_of(tab, ".done + b") == "One small bed"
+}
