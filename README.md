@@ -59,6 +59,7 @@ the sighting covers some of, and whose days the diary still allows.
 | There's a hint just when the diary isn't solved. It reports a mistake just when there is one, and names the first wrong day. | `hint` |
 | Any other hint rules out at least one lettuce: just those of its day that are still open, and have no filled square in the sighting that it names. It never rules out a true one. | `hint` |
 | Following the hints solves any diary, right or wrong, in at most four hints for each day. | `each_hint_brings_the_end_closer` |
+| Merging a tab's change into the saved diary keeps each day that another tab has changed unseen. Every other day is as this tab has it. | `Diary.with_edits` |
 
 **Where the proofs stop.**
 

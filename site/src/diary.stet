@@ -87,7 +87,12 @@ pub fn Diary.with_edits(self, saw: Diary, edited: Diary) -> Diary {
     if entry == saw.entries[i] { result.entries[i] == edited.entries[i] }
   }
 
-  edited
+  var merged = self
+  for i, entry in @entries {
+    if entry == saw.entries[i] { merged.entries[i] = edited.entries[i] }
+  }
+
+  merged
 }
 
 pub fn Diary.options(self) -> Options {
