@@ -60,3 +60,12 @@ test "a hint's outlines belong to its own sighting" {
   for button in ["Hint", "Show me", "Toad’s stripe on day 3"] { tab.click(button) }
   expect color_at(tab, 0.93, 0.07) == plain
 }
+
+test "in a short window, a hint doesn't cover the day that it's about" {
+  tab = open_puzzle("fortnight-1")
+  tab.resize(1280, 600)
+  tab.click("Day 14, Lollo")
+  tab.press("h")
+  expect tab.is_visible("Clear day 14")
+  expect not tab.bounding_box("Day 14, Lollo").overlaps(tab.bounding_box(css(".coach")))
+}
