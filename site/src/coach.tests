@@ -1,4 +1,4 @@
-import test_tabs { css }
+import test_tabs { BrowserTab, css }
 import ./helpers { color_at, open_puzzle, row, text_of }
 
 with test_tabs
@@ -68,4 +68,33 @@ test "in a short window, a hint doesn't cover the day that it's about" {
   tab.press("h")
   expect tab.is_visible("Clear day 14")
   expect not tab.bounding_box("Day 14, Lollo").overlaps(tab.bounding_box(css(".coach")))
+}
+
+// The cell is in the window, with neither the hint's card nor the tools lying over it.
+fn is_in_the_clear(tab: BrowserTab, cell: Str, window_height: Int) -> Bool {
+  box = tab.bounding_box(cell)
+  0.0 <= box.y <= F64(window_height) - box.height
+    and [".coach", ".tools", ".scene"].all(it => not box.overlaps(tab.bounding_box(css(it))))
+}
+
+test "on any screen, a hint leaves its own day in view, and each cell that the keys move to" {
+  set_time_limit(120s)
+  (width, height) = each((340, 640), (390, 800), (667, 375), (1280, 600))
+  tab = open_puzzle("fortnight-1")
+  tab.resize(width, height)
+  for _ in 0..2 {
+    tab.press("h")
+    expect is_in_the_clear(tab, "Day 3, Romaine", height)
+  }
+
+  tab.focus("Day 1, Romaine")
+  for day in 2..=14 {
+    tab.press("down")
+    expect is_in_the_clear(tab, "Day {day}, Romaine", height)
+  }
+
+  // A hint that rules out three lettuces has the tallest card.
+  tab.visit("/?puzzle=lesson-1")
+  for _ in 0..2 { tab.press("h") }
+  expect is_in_the_clear(tab, "Day 3, Romaine", height)
 }
