@@ -28,6 +28,13 @@ test "on a phone that's held sideways, the garden is still large enough to read"
   expect not tab.overflows_horizontally(css("html"))
 }
 
+test "on a laptop, zooming all the way in doesn't push the garden over the diary" {
+  tab = open_puzzle("fortnight-1")
+  tab.resize(1280, 600)
+  for key in ["n", "n", "q", "q", "q", "q"] { tab.press(key) }
+  expect not tab.bounding_box(css("canvas")).overlaps(tab.bounding_box(css(".diary")))
+}
+
 // The pins in test/gardens.stet are checked on native code, but a visitor's setter is JavaScript.
 test "the browser sets the garden that's pinned" {
   set_time_limit(120s)
