@@ -1,6 +1,6 @@
 import test_tabs { css }
 import ./catalog { PuzzleId }
-import ./helpers { open_puzzle, pick_all, row, text_of }
+import ./helpers { open_puzzle, pick_all, point_at, row, text_of }
 import ./setter { Level }
 import ./wording
 
@@ -33,6 +33,24 @@ test "on a laptop, zooming all the way in doesn't push the garden over the diary
   tab.resize(1280, 600)
   for key in ["n", "n", "q", "q", "q", "q"] { tab.press(key) }
   expect not tab.bounding_box(css("canvas")).overlaps(tab.bounding_box(css(".diary")))
+}
+
+// Newt's band is four deep, and its days have two digits, so it has the longest row of crumbs.
+test "on any screen, pointing and zooming move nothing, and the crumbs fit under the garden" {
+  set_time_limit(120s)
+  (width, height) = each((340, 640), (390, 800), (667, 375), (1280, 600), (1366, 740))
+  tab = open_puzzle("fortnight-1")
+  tab.resize(width, height)
+  for _ in 0..2 { tab.press("b") }
+  (garden, diary) = (tab.bounding_box(css("canvas")), tab.bounding_box(css(".diary")))
+
+  point_at(tab, 0.3, 0.9)
+  for _ in 0..=4 {
+    expect tab.count(css(".crumb")) == 4
+    expect tab.bounding_box(css("canvas")) == garden and tab.bounding_box(css(".diary")) == diary
+    expect ["html", ".scene", ".crumbs"].all(it => not tab.overflows_horizontally(css(it)))
+    tab.press("q")
+  }
 }
 
 // The pins in test/gardens.stet are checked on native code, but a visitor's setter is JavaScript.
