@@ -10,12 +10,7 @@
   --rule: light-dark(#e0d6b8, #3a4634);
   --lamp: light-dark(#fdf0bf, #3f3f1e);
   --lamp-edge: light-dark(#b9860f, #e8c65a);
-
-  /* The hint's card lies over the foot of the diary, so scrolling to a row stops this far short. */
-  --coach-room: 8rem;
 }
-
-html { scroll-padding-block-end: var(--coach-room) }
 
 html, body { background: var(--paper) }
 

@@ -24,7 +24,7 @@
   from { opacity: 0; translate: 0 0.75rem }
 }
 
-/* Where it's narrow, the words take the whole width, so that the card stays within --coach-room. */
+/* Where it's narrow, the words take the whole width, so that the card leaves a row in view. */
 @container (max-width: 30rem) {
   .coach:has(p) { flex-wrap: wrap; gap: 0.3rem 0.5rem; justify-content: end; padding: 0.45rem 0.7rem; font-size: 0.85rem; line-height: 1.3 }
   .coach p { flex-basis: 100% }
