@@ -31,6 +31,9 @@ h2 { font-family: var(--font-heading) }
 
 .scene, .side { display: grid; gap: 0.75rem; min-width: 0 }
 
+/* The window sets the garden's size, and nothing under it can stretch it. */
+.scene { container-type: inline-size; grid-template-columns: minmax(0, 1fr) }
+
 .caption { display: grid; line-height: 1.35 }
 .caption b { font-size: 1.05rem }
 

@@ -42,6 +42,10 @@ test "on any screen, pointing and zooming move nothing, and the crumbs fit under
   tab = open_puzzle("fortnight-1")
   tab.resize(width, height)
   for _ in 0..2 { tab.press("b") }
+
+  // A test scrolls to what it points at, so measure after pointing at the hedge.
+  point_at(tab, -0.05, 0.5)
+  expect tab.count(css(".crumb")) == 0
   (garden, diary) = (tab.bounding_box(css("canvas")), tab.bounding_box(css(".diary")))
 
   point_at(tab, 0.3, 0.9)

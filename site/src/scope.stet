@@ -27,8 +27,8 @@ pub view Scope(game: game, viewer: viewer) {
   <div class="under-stage">
     <Crumbs viewer={viewer}/>
     if not viewer.zoom.is_empty() {
-      <button class="small" on.click={game.pick_back_from(viewer.sighting.day, viewer.zoom)}>
-        <Icon name={icons.pencil}/>"Write in"
+      <button class="small write-in" aria-label="Write in" on.click={game.pick_back_from(viewer.sighting.day, viewer.zoom)}>
+        <Icon name={icons.pencil}/><span>"Write in"</span>
       </button>
     }
   </div>
@@ -43,7 +43,7 @@ view Crumbs(viewer: viewer) {
       disabled={viewer.zoom.is_empty()}
       on.click={viewer.zoom_out_to(0)}
     >
-      <Icon name={icons.zoom_out}/><span class="wide-only">"Garden"</span>
+      <Icon name={icons.zoom_out}/><span class="roomy-only">"Garden"</span>
     </button>
     for i, lettuce in viewer.path key i {
       day = viewer.sighting.day - i
@@ -53,7 +53,7 @@ view Crumbs(viewer: viewer) {
         disabled={i >= viewer.zoom.size}
         on.click={viewer.zoom_out_to(i + 1)}
       >
-        <LettuceIcon lettuce={lettuce}/><span><span class="wide-only">"Day "</span>"{day}"</span>
+        <LettuceIcon lettuce={lettuce}/><span><span class="roomy-only">"Day "</span>"{day}"</span>
       </button>
     }
     if viewer.path.is_empty() { <span class="muted">"Click a quarter to zoom in."</span> }
