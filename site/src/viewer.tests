@@ -69,3 +69,11 @@ test "pointing at a cell of the diary rings its quarters" {
   expect color_at(tab, 0.32, 0.93).r > ringed.r + 10
   expect color_at(tab, 0.07, 0.82) == other
 }
+
+test "moving to a cell of the diary with the keys rings its quarters" {
+  tab = open_puzzle("lesson-1")
+  plain = color_at(tab, 0.32, 0.93)
+  tab.focus("Day 1, Romaine")
+  for key in ["down", "right"] { tab.press(key) }
+  expect color_at(tab, 0.32, 0.93).r > plain.r + 10
+}
