@@ -1,4 +1,4 @@
-import test_tabs { css, open_tab, wait }
+import test_tabs { BrowserTab, TestColor, css, open_tab, wait }
 import ./helpers { color_at, filled_squares, open_puzzle, point_at, row, text_of }
 
 with test_tabs
@@ -76,4 +76,45 @@ test "moving to a cell of the diary with the keys rings its quarters" {
   tab.focus("Day 1, Romaine")
   for key in ["down", "right"] { tab.press(key) }
   expect color_at(tab, 0.32, 0.93).r > plain.r + 10
+}
+
+// The color in the corner of each of the garden's sixteen smaller quarters.
+fn picture(tab: BrowserTab) -> List<TestColor> {
+  List.filled_by(16, i => color_at(tab, 0.04 + 0.25 * F64(i % 4), 0.21 + 0.25 * F64(i / 4)))
+}
+
+test "the keys show of each cell just what the mouse does, until they leave the diary" {
+  set_time_limit(120s)
+  tab = open_puzzle("lesson-1")
+  plain = picture(tab)
+  (keys, cell) = each(
+    (["down", "right"], "Day 2, Iceberg"),
+    (["down", "down"], "Day 3, Romaine"),
+    (["tab", "shift+tab"], "Day 1, Romaine"),
+  )
+  tab.hover(cell)
+  by_mouse = picture(tab)
+
+  // The mouse is left resting on another cell.
+  tab.click("Day 3, Lollo")
+  tab.click("Day 3, Lollo")
+  tab.focus("Day 1, Romaine")
+  for key in keys { tab.press(key) }
+  expect tab.is_focused(cell) and picture(tab) == by_mouse and by_mouse != plain
+  tab.press("tab")
+  expect picture(tab) == plain
+}
+
+test "a cell's rings don't outlast a click, or mix with a hint's" {
+  tab = open_puzzle("lesson-1")
+  plain = picture(tab)
+  for _ in 0..2 { tab.click("Day 2, Iceberg") }
+  tab.hover("Pick")
+  expect picture(tab) == plain
+
+  for _ in 0..2 { tab.press("h") }
+  hinted = picture(tab)
+  tab.press("down")
+  tab.press("end")
+  expect tab.is_focused("Day 3, Butterhead") and picture(tab) == hinted and hinted != plain
 }
