@@ -19,6 +19,14 @@ pub view Grid(game: game, viewer: viewer) {
     Window.focus("cell-{@cursor.line + 1}-{@cursor.column}")
   }
 
+  fn take_focus(day: Day, column: Size) {
+    @cursor = Cell { line: day - 1, column }
+
+    // A click or a tap gives a cell the focus too, but not a visible one.
+    is_from_keys = not Window.find(".mark:focus-visible", "id").is_empty()
+    if is_from_keys { viewer.ring_from_keys((day, Lettuce.all[column])) }
+  }
+
   <table class="diary" aria-label="The snail’s diary">
     <thead>
       <tr>
@@ -47,7 +55,8 @@ pub view Grid(game: game, viewer: viewer) {
                 lettuce={lettuce}
                 id="cell-{day}-{column}"
                 tabindex={if @cursor == Cell { line: day - 1, column } { 0 } else { -1 }}
-                on.focus={@cursor = Cell { line: day - 1, column }}
+                on.focus={take_focus(day, column)}
+                on.blur={viewer.ring_from_keys(none)}
                 class.pointed={viewer.is_pointed_at(day, lettuce)}
                 on.keydown={move_cursor(event)}
                 on.pointerenter={if not event.touch { viewer.ring((day, lettuce)) }}

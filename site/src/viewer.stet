@@ -21,6 +21,9 @@ pub helper viewer(sightings: List<Sighting>, options: Options, step: Step?) {
   var spot: Spot? = none
   var cell: (Day, Lettuce)? = none
 
+  // The cell that the keys have moved to.
+  var keyed_cell: (Day, Lettuce)? = none
+
   // The day that the replay has reached, while that's shown in place of a sighting.
   pub var replay_day: Day? = none
 
@@ -39,8 +42,15 @@ pub helper viewer(sightings: List<Sighting>, options: Options, step: Step?) {
   })
 
   fn ringed() -> List<Square> {
+    // The focus stays put while a hint is read, and its rings would pass for the hint's.
+    chosen = if @cell is none and not @quarters.any(tile => is_hinted_at(tile)) {
+      @keyed_cell
+    } else {
+      @cell
+    }
+
     var squares = @quarters
-      .filter(tile => @cell == (tile.day, tile.lettuce) or is_hinted_at(tile))
+      .filter(tile => chosen == (tile.day, tile.lettuce) or is_hinted_at(tile))
       .map(tile => tile.square)
     for level in @zoom.size..@path.size { squares.push(square_at(@path[..=level])) }
     squares
@@ -105,4 +115,10 @@ pub helper viewer(sightings: List<Sighting>, options: Options, step: Step?) {
 
   // Rings every quarter that stands for a lettuce on a day.
   pub fn ring(pointed: (Day, Lettuce)?) { @cell = pointed }
+
+  // The same from the keys, which take over from a pointer that's resting on another cell.
+  pub fn ring_from_keys(focused: (Day, Lettuce)?) {
+    @keyed_cell = focused
+    if focused is not none { @cell = none }
+  }
 }
