@@ -58,3 +58,9 @@ test "a full diary is solved only if every day is right" {
   tab.click("Day 1, Iceberg")
   expect text_of(tab, ".tally") == "Solved"
 }
+
+test "Alt+Left is the browser's Back, and isn't taken as a move" {
+  tab = open_puzzle("lesson-1")
+  tab.press_in("Day 2, Iceberg", "alt+left")
+  expect not tab.is_focused("Day 2, Romaine")
+}
