@@ -59,8 +59,10 @@ test "a full diary is solved only if every day is right" {
   expect text_of(tab, ".tally") == "Solved"
 }
 
-test "Alt+Left is the browser's Back, and isn't taken as a move" {
+test "a key that's held with Alt is the browser's, and neither moves nor marks" {
   tab = open_puzzle("lesson-1")
-  tab.press_in("Day 2, Iceberg", "alt+left")
-  expect not tab.is_focused("Day 2, Romaine")
+  for key in ["left", "right", "up", "down", "home", "end", "pageup", "pagedown", "x"] {
+    tab.press_in("Day 2, Iceberg", "alt+{key}")
+    expect tab.is_focused("Day 2, Iceberg") and row(tab, 2) == "...."
+  }
 }
