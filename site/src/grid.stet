@@ -13,6 +13,8 @@ pub view Grid(game: game, viewer: viewer) {
   var cursor = Cell { line: 0, column: 0 }
 
   fn move_cursor(event: KeyEvent) {
+    // With Alt, the arrows are the browser's Back and Forward.
+    if event.alt { return }
     move = cells.move_for(event.key, event.ctrl or event.meta, false) else return
     event.prevent_default()
     @cursor = @cursor.after(move, Cell { line: game.puzzle.days() - 1, column: 3 }, 7)
@@ -101,7 +103,7 @@ view Mark(game: game, day: Day, lettuce: Lettuce, ...button) {
     on.click={game.mark(day, lettuce, game.tool)}
     on.contextmenu.prevent={game.mark(day, lettuce, :cross)}
     on.keydown={
-      if event.key is "x" | "X" and not (event.ctrl or event.meta) {
+      if event.key is "x" | "X" and not (event.ctrl or event.meta or event.alt) {
         game.mark(day, lettuce, :cross)
       }
     }
