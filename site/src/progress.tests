@@ -66,6 +66,18 @@ test "a puzzle can be played when nothing can be saved" {
   expect text_of(tab, ".tally") == "Solved"
 }
 
+test "marks that couldn't be saved are kept, and saved once there's room" {
+  tab = open_puzzle("lesson-1")
+  tab.click("Day 1, Lollo")
+  tab.set_storage_full(true)
+  for cell in ["Day 1, Romaine", "Day 2, Lollo", "Day 2, Iceberg"] { tab.click(cell) }
+  expect tab.is_visible("Your changes couldn't be saved on this device.")
+  tab.set_storage_full(false)
+  tab.click("Day 3, Lollo")
+  tab.reload()
+  expect [row(tab, 1), row(tab, 2), row(tab, 3)] == ["O...", ".O..", "..O."]
+}
+
 test "a link to no puzzle says so, and shows the list" {
   tab = open_puzzle("week-1000")
   expect tab.is_visible("That link doesn’t name a puzzle. Pick one from the list.")
