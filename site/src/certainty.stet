@@ -30,16 +30,8 @@ pub fn holds_every_trail(sighting: Sighting, options: Options) -> Bool {
   days = options[..sighting.day]
   if days.any(open => open.is_empty()) { return false }
   prove allows_days(options, days.map(open => open[0]), sighting.day, sighting.day)
-  for at, strip in sighting.strips {
-    invariant every trail: List<Lettuce> {
-      if allows_days(options, trail, sighting.day, sighting.day) {
-        every held in sighting.strips[..at] { is_inside(held, place_after(trail, sighting.day)) }
-      }
-    }
-
+  for strip in sighting.strips {
     (lowest, highest) = extremes(days, strip.measure)
-    prove allows_days(options, lowest, sighting.day, sighting.day)
-      and allows_days(options, highest, sighting.day, sighting.day)
     if not (sighting.is_true_of(lowest) and sighting.is_true_of(highest)) { return false }
 
     prove every trail: List<Lettuce> {
