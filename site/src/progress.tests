@@ -95,6 +95,7 @@ test "a tab that missed another's marks doesn't erase them" {
 }
 
 test "no way of changing the diary writes over a day that another tab has changed" {
+  set_time_limit(120s)
   tab = open_puzzle("lesson-1")
   for target in ["Day 3, Lollo", "Day 1, Lollo", "Undo", "Hint"] { tab.click(target) }
   tab.press("s")

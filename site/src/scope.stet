@@ -27,7 +27,11 @@ pub view Scope(game: game, viewer: viewer) {
   <div class="under-stage">
     <Crumbs viewer={viewer}/>
     if not viewer.zoom.is_empty() {
-      <button class="small write-in" aria-label="Write in" on.click={game.pick_back_from(viewer.sighting.day, viewer.zoom)}>
+      <button
+        class="small write-in"
+        aria-label="Write in"
+        on.click={game.pick_back_from(viewer.sighting.day, viewer.zoom)}
+      >
         <Icon name={icons.pencil}/><span>"Write in"</span>
       </button>
     }
