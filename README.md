@@ -12,6 +12,22 @@ It's written in Stet, whose pages are experimental. It has only been tried in Ch
     stet prove
     stet release        # writes site/dist, to be served at the top of a site
 
+## Questions for the owner
+
+The spec is silent on these.
+
+- **Should every sighting be needed?** The hints need them all, but in 1,251 of the 3,996 gardens one
+  is spare to someone who tries whole trails. Dropping those would change puzzles that have links
+  and saved diaries.
+- **Should a band's red mark come sooner?** It goes by the filled squares until every earlier day is
+  settled, so a band that the snail can no longer reach may have no mark. An exact one would often
+  show beside a filled square.
+- **Should Start over ask first?** It doesn't, and Undo only lasts until the puzzle is left or reloaded.
+- **Should each diary be saved by itself?** They're one value, so if that's damaged, all progress
+  shows as blank, with no message, and the next save sets the old text aside. A browser that's killed
+  can also lose its last minute. Stet's `storage.records` would mend both, but today's saves would
+  have to be moved.
+
 ## How to play
 
 The quarter that the snail rests in is that day's lettuce. The quarter within that is the day
@@ -19,6 +35,7 @@ before's, and so on down. The first screen lets you lead the snail and watch thi
 
 - Choose a sighting in the diary to light it up. The snail was in one of its filled squares.
 - Click a quarter to zoom in, or point at a square to see the days that it stands for.
+- Point at a cell of the diary, or move to it with the keys, to outline its quarters.
 - Pick lettuces or cross them out. What you rule out turns to soil in the other sightings.
 - **Hint** says where to look, and then what's there. It points out a mistake first, if there is one.
 - Solve it, and the snail crawls its trail again. `?` lists the keys.
@@ -76,8 +93,10 @@ These are **only tested**.
   numbers, the browser sets that one too, and a search of every trail agrees with its answer.
 - In each garden, someone who reads one sighting at a time, as the hints do, needs every sighting.
   Someone who tries whole trails may not: Week no. 7 has a single answer without Robin's.
-- The page: captions, marking, Undo, zooming, pointing, keys, saving, two tabs, the replay and a
-  phone's layout.
+- The page: captions, marking, Undo, zooming, pointing, keys, saving, two tabs and the replay. That
+  includes each change to a diary being merged as above.
+- The layout, from a phone of 340 by 640 or 667 by 375 up to a laptop, with a hint showing and at each
+  depth of zoom. A smaller screen may have to be scrolled sideways.
 - The canvas, on a few scenes. The tests read back its colors, and the words that it's told to write
   and where: day labels, stops, rulers and lettuces' names. The shapes of the letters have only been
   looked at.
