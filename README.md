@@ -20,7 +20,7 @@ The spec is silent on these.
   is spare to someone who tries whole trails. Dropping those would change puzzles that have links
   and saved diaries.
 - **Should a band's red mark come sooner?** It goes by the filled squares until every earlier day is
-  settled, so a band that the snail can no longer reach may have no mark. An exact one would often
+  settled, so a band that the snail can no longer reach may have no mark. An exact one would then
   show beside a filled square.
 - **Should Start over ask first?** It doesn't, and Undo only lasts until the puzzle is left or reloaded.
 - **Should each diary be saved by itself?** They're one value, so if that's damaged, all progress
