@@ -12,22 +12,6 @@ It's written in Stet, whose pages are experimental. It has only been tried in Ch
     stet prove
     stet release        # writes site/dist, to be served at the top of a site
 
-## Questions for the owner
-
-The spec is silent on these.
-
-- **Should every sighting be needed?** The hints need them all, but in 1,251 of the 3,996 gardens one
-  is spare to someone who tries whole trails. Dropping those would change puzzles that have links
-  and saved diaries.
-- **Should a band's red mark come sooner?** It goes by the filled squares until every earlier day is
-  settled, so a band that the snail can no longer reach may have no mark. An exact one would then
-  show beside a filled square.
-- **Should Start over ask first?** It doesn't, and Undo only lasts until the puzzle is left or reloaded.
-- **Should each diary be saved by itself?** They're one value, so if that's damaged, all progress
-  shows as blank, with no message, and the next save sets the old text aside. A browser that's killed
-  can also lose its last minute. Stet's `storage.records` would mend both, but today's saves would
-  have to be moved.
-
 ## How to play
 
 The quarter that the snail rests in is that day's lettuce. The quarter within that is the day
@@ -37,12 +21,51 @@ before's, and so on down. The first screen lets you lead the snail and watch thi
 - Click a quarter to zoom in, or point at a square to see the days that it stands for.
 - Point at a cell of the diary, or move to it with the keys, to outline its quarters.
 - Pick lettuces or cross them out. What you rule out turns to soil in the other sightings.
+- Once every day up to a sighting's is settled, the snail is drawn where your diary puts it, with the
+  fractions.
 - **Hint** says where to look, and then what's there. It points out a mistake first, if there is one.
 - Solve it, and the snail crawls its trail again. `?` lists the keys.
 
 There are four lessons, and 999 gardens each of 5, 7, 10 and 14 days. An address such as
 `/?puzzle=week-12` always gives the same one. Diaries are saved in the browser, and a puzzle stays
 solved even if you start it over.
+
+## Books, stars and today's garden
+
+Lessons have no book, star or listing.
+
+- **Each level has a book,** such as `/?book=week`, with a hundred gardens to a page and a box to go to
+  any of them. A garden is *starred*, *solved* without a star, *begun* (never solved, and its diary has
+  a mark) or *new*.
+- **A garden earns a star** when it's first solved, if no hint was ever asked for in it, in any tab.
+  Nothing brings the chance back, and nothing after the first solve gives or takes a star. A garden
+  whose diary was saved before there were stars can't earn one, even if that diary is blank.
+- **Carry on** lists up to five begun gardens, with the latest changed first. Looking, or asking for a
+  hint, isn't changing. Those untouched since before there were stars come last, by level and number.
+- **Next puzzle** goes to the level's next number that has never been solved, wrapping after 999, or to
+  its book if there's none. The lessons lead to each other, and then to Stroll no. 1.
+- **Today's garden** goes by the player's own calendar. Monday and Tuesday are Strolls, Wednesday and
+  Thursday Weeks, Friday and Saturday Rambles, and Sunday a Fortnight. Its number is 999 on 1 January
+  2027 and falls by one each day, with 999 after 1.
+- **The run** is how many dates in a row count, ending today, or yesterday if today doesn't count yet.
+  A date counts, for good, once a change made on it takes that date's garden from unsolved to solved.
+  Undo and Redo are changes too. A spare cross in a diary that's already solved doesn't solve it.
+
+These must always hold:
+
+- A garden has a star only if it was first solved with no hint ever asked for in it.
+- No tab, however far behind, takes away a solve, a star, a counted date or the record of a hint.
+- Every address gives the same puzzle as it always has, and every diary and solve that was saved opens.
+
+## What the owner has settled
+
+- **A sighting may be spare.** The hints need them all, but in 1,251 of the 3,996 gardens one is spare
+  to someone who tries whole trails. Dropping those would change puzzles that have links and diaries.
+- **A band's red mark goes by the filled squares** until every earlier day is settled, so a band that
+  the snail can no longer reach may have no mark yet.
+- **Start over doesn't ask first,** and Undo only lasts until the puzzle is left or reloaded.
+- **The diaries are saved as one value.** If that's damaged, they all show as blank, the player is told,
+  and the next save sets the old text aside. A browser that's killed can lose its last minute.
 
 ## The rules that it keeps
 
