@@ -49,10 +49,11 @@ pub view Coach(game: game, viewer: viewer, next: PuzzleId) {
 
 view Deduction(game: game, viewer: viewer, step: Step) {
   live name = wording.name_of(game.puzzle.sightings[step.sighting], step.sighting)
+  live outlined = if viewer.shows_outlines { ", outlined in white," } else { "" }
 
   if game.is_spelled_out {
     <p>
-      "Day {step.day} can’t be {wording.either(step.ruled_out)}. Those quarters, outlined in white, hold none of the filled squares of {@name}."
+      "Day {step.day} can’t be {wording.either(step.ruled_out)}. Those quarters{@outlined} hold none of the filled squares of {@name}."
     </p>
     <button on.click={game.follow_hint()}>"Cross out for me"</button>
   } else {

@@ -61,6 +61,29 @@ test "a hint's outlines belong to its own sighting" {
   expect color_at(tab, 0.93, 0.07) == plain
 }
 
+test "a hint speaks of its outlines only while they show" {
+  tab = open_puzzle("lesson-2")
+  for button in ["Hint", "Show me"] { tab.click(button) }
+  (outlined, plain) = (
+    "Day 3 can’t be Iceberg or Butterhead. Those quarters, outlined in white, hold none of the filled squares of Robin’s stripe.",
+    "Day 3 can’t be Iceberg or Butterhead. Those quarters hold none of the filled squares of Robin’s stripe.",
+  )
+  expect text_of(tab, ".coach p") == outlined
+
+  // Toad's stripe and back, into Romaine's quarter and out, and then into Iceberg's and deeper.
+  for (key, words) in [
+    ("n", plain),
+    ("b", outlined),
+    ("q", plain),
+    ("z", outlined),
+    ("w", outlined),
+    ("w", plain),
+  ] {
+    tab.press(key)
+    expect text_of(tab, ".coach p") == words
+  }
+}
+
 test "in a short window, a hint doesn't cover the day that it's about" {
   tab = open_puzzle("fortnight-1")
   tab.resize(1280, 600)

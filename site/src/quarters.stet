@@ -18,6 +18,10 @@ pub fn Square.quarter(self, lettuce: Lettuce) -> Square {
   Square { x: @x + lettuce.east * half, y: @y + lettuce.north * half, size: half }
 }
 
+pub fn Square.holds(self, inner: Square) -> Bool {
+  @x <= inner.x <= @x + @size - inner.size and @y <= inner.y <= @y + @size - inner.size
+}
+
 // The square that's reached by taking one quarter after another, from the largest down.
 pub fn square_at(path: [Lettuce]) -> Square {
   require path.size <= max_days

@@ -41,6 +41,10 @@ pub helper viewer(sightings: List<Sighting>, options: Options, step: Step?) {
     ringed: ringed(),
   })
 
+  // A hint's outlines are only on its own sighting, and a zoom can leave them all out of view.
+  pub live shows_outlines = @replay_day is none
+    and @quarters.any(tile => is_hinted_at(tile) and square_at(@zoom).holds(tile.square))
+
   fn ringed() -> List<Square> {
     // The focus stays put while a hint is read, and its rings would pass for the hint's.
     chosen = if @cell is none and not @quarters.any(tile => is_hinted_at(tile)) {
