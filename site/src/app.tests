@@ -28,6 +28,15 @@ test "on a phone that's held sideways, the garden is still large enough to read"
   expect not tab.overflows_horizontally(css("html"))
 }
 
+test "on a phone, each sighting's button has the name that hints use, and still fits" {
+  (width, height) = each((340, 640), (667, 375))
+  tab = open_puzzle("fortnight-1")
+  tab.resize(width, height)
+  expect tab.texts(css(".witness"))
+    == ["Robin", "Toad", "Owl", "Mole", "Wren", "Fox", "Bee", "Cat", "Newt", "Moth"]
+  expect ["html", ".side", ".witness"].all(it => not tab.overflows_horizontally(css(it)))
+}
+
 test "on a laptop, zooming all the way in doesn't push the garden over the diary" {
   tab = open_puzzle("fortnight-1")
   tab.resize(1280, 600)

@@ -45,7 +45,8 @@
 .clashes .verdict { background: #c9302c }
 .sighting.clashes { border-color: #c9302c; --lamp-edge: #c9302c }
 
+/* Hints call a sighting by its witness, so where it's narrow the name goes under a smaller map. */
 @container (max-width: 30rem) {
-  .sighting { padding: 0 3px }
-  .witness { display: none }
+  .sighting { flex-direction: column; gap: 1px; justify-content: center; min-width: 2.1rem; padding: 0 1px; font-size: 0.65rem; line-height: 1 }
+  .map { width: 1rem; height: 1rem; border-radius: 2px }
 }
