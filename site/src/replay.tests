@@ -43,6 +43,20 @@ test "the slider stops the replay on a day, and lights that day's sighting" {
   expect text_of(tab, ".caption b") == "Day 1: halfway to Iceberg"
 }
 
+// On day 5, Toad's stripe is from 1/2 to 3/4 east, and Owl's band has east + north from 7/8 to 1.
+test "the shade dims neither of a day's sightings, nor a day's label" {
+  tab = solve_lesson_four()
+  tab.type("Day of the trail", "4")
+  lawn = color_at(tab, 0.65, 0.9)
+  tab.type("Day of the trail", "5")
+  (in_stripe, in_band) = (color_at(tab, 0.65, 0.9), color_at(tab, 0.1, 0.83))
+  expect in_stripe == in_band and in_stripe.g > lawn.g + 10
+  expect color_at(tab, 0.1, 0.6).g < lawn.g - 20
+
+  // This is the end of the tag that says "Day 5". Nothing lies over its yellow.
+  expect color_at(tab, 0.805, 0.075) == TestColor { r: 255, g: 224, b: 102, a: 255 }
+}
+
 test "a sighting or Undo ends the replay" {
   tab = solve_lesson_four()
   tab.click(each("Robin’s bed on day 3", "Undo"))

@@ -29,7 +29,7 @@ pub fn paint_lens(brush: Brush, lens: Lens) {
 
   brush.within_plot(() => {
     ground(brush, lens.tiles, larger)
-    light(brush, lens.sighting)
+    light(brush, [lens.sighting])
     for tile in larger { frame(brush, tile) }
     if is_crowded {
       for tile in larger { plant(brush, tile, false) }
@@ -63,12 +63,21 @@ fn ground(brush: Brush, tiles: [Tile], divided: [Tile]) {
   }
 }
 
-// Darkens all of the garden but the sighting.
-pub fn light(brush: Brush, sighting: Sighting, darkness: F64 = 0.55) {
-  trace_outline(brush, sighting)
-  brush.fill(lamplight, opacity: 0.25)
-  brush.pen.rect(0, 0, picture_size, picture_size)
+// Darkens all of the garden that's in none of the sightings.
+pub fn light(brush: Brush, sightings: [Sighting], darkness: F64 = 0.55) {
+  brush.pen.save()
+  for sighting in sightings {
+    trace_outline(brush, sighting)
+    brush.fill(lamplight, opacity: 0.25)
+
+    // Nothing more is drawn inside this one.
+    brush.pen.rect(0, 0, picture_size, picture_size)
+    brush.pen.clip(:evenodd)
+  }
+
+  brush.trace(brush.camera)
   brush.fill("#0a1a22", opacity: darkness)
+  brush.pen.restore()
 }
 
 pub fn edges(brush: Brush, sighting: Sighting) {

@@ -20,17 +20,24 @@ pub data Trail { lettuces: List<Lettuce>, sightings: List<Sighting> = [] }
 pub fn paint_trail(brush: Brush, trail: Trail, crawled: F64) {
   day = crawled.ceil().to_int_clamped(0, trail.lettuces.size)
   share = ease(crawled - F64(day - 1))
+  path = trail.lettuces[..day].reversed()
+  seen = trail.sightings.filter(it => it.day == day)
 
   brush.within_plot(() => {
     scenery.lawn(brush)
     brush.faded(0.5, () => scenery.paths(brush, whole_plot, 2.0))
-    quarters(brush, trail.lettuces[..day], share)
-    for sighting in trail.sightings.filter(it => it.day == day) {
+    for_each_quarter(brush, path, share, (patch, level) => tint(brush, patch, path[level]))
+    if not seen.is_empty() {
       brush.faded(4.0 * share - 3.0, () => {
-        lantern.light(brush, sighting, darkness: 0.3)
-        lantern.edges(brush, sighting)
+        lantern.light(brush, seen, darkness: 0.3)
+        for sighting in seen { lantern.edges(brush, sighting) }
       })
     }
+
+    // The labels come last, so that the shade doesn't dim them.
+    for_each_quarter(brush, path, share, (patch, level) => {
+      label(brush, patch, path[level], day - level, path.get(level + 1))
+    })
   })
 
   scenery.border(brush, whole_garden)
@@ -41,24 +48,23 @@ fn ease(share: F64) -> F64 { share * share * (3.0 - 2.0 * share) }
 
 // Crawling halfway to a corner shrinks the whole garden into that corner's quarter. So as the snail
 // moves, each quarter shrinks with it, and becomes the next smaller one.
-fn quarters(brush: Brush, trail: [Lettuce], share: F64) {
-  path = trail.reversed()
+fn for_each_quarter(brush: Brush, path: [Lettuce], share: F64, draw: fn(Patch, Int)) {
   for level in 0..min(path.size, most_quarters) {
     before = patch_of(square_at(path[1..level + 1]))
     patch = before.toward(patch_of(square_at(path[..level + 1])), share)
-    brush.faded(if level == 0 { 3.0 * share } else { 1.0 }, () => {
-      quarter(brush, patch, path[level], trail.size - level, path.get(level + 1))
-    })
+    brush.faded(if level == 0 { 3.0 * share } else { 1.0 }, () => draw(patch, level))
   }
 }
 
-fn quarter(brush: Brush, patch: Patch, lettuce: Lettuce, day: Int, inner: Lettuce?) {
+fn tint(brush: Brush, patch: Patch, lettuce: Lettuce) {
   brush.trace(patch)
   brush.fill(scenery.grass)
   brush.fill(color_of(lettuce), opacity: 0.68)
   brush.stroke(color_of(lettuce), 2.5)
+}
 
-  // The label keeps to the corner that's farthest from the next quarter in.
+// The label keeps to the corner that's farthest from the next quarter in.
+fn label(brush: Brush, patch: Patch, lettuce: Lettuce, day: Int, inner: Lettuce?) {
   width = brush.width_of(patch)
   if width < 50.0 { return }
   away = corner_of(inner else lettuce)
