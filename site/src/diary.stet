@@ -1,7 +1,7 @@
 // The player's grid of days against lettuces.
 import json { Json }
 import ./deduce { Options }
-import ./garden { Day, Lettuce }
+import ./garden { Day, Lettuce, Point, later_days_leave_no_trace, place_after, resting_place }
 
 // A pick leaves the day's other crosses as they are, so it can be tried and taken back.
 pub data Entry { crossed: List<Lettuce> = [], picked: Lettuce? = none }
@@ -113,6 +113,29 @@ pub fn Diary.trail(self) -> List<Lettuce> {
   var trail = List<Lettuce>()
   for entry in @entries { trail.push(entry.settled() else break) }
   trail
+}
+
+// Where the diary puts the snail at the end of a day, once every day up to that one is settled.
+pub fn Diary.place_on(self, day: Day) -> Point? {
+  require day <= @entries.size
+  claim (result is not none) == every i in 0..day { @entries[i].settled() is not none }
+  claim every trail: List<Lettuce> {
+    if day <= trail.size and every i in 0..day { @entries[i].leaves_only(trail[i]) } {
+      result == place_after(trail, day)
+    }
+  }
+
+  settled = @trail()
+  if settled.size < day { return none }
+  prove every trail: List<Lettuce> {
+    if day <= trail.size and every i in 0..day { @entries[i].leaves_only(trail[i]) } {
+      place_after(settled, day) == place_after(trail, day)
+    }
+  } by {
+    later_days_leave_no_trace(settled, trail, day)
+  }
+
+  resting_place(settled, day)
 }
 
 pub fn Diary.settled_days(self) -> Int { @entries.count(entry => entry.settled() is not none) }

@@ -12,7 +12,7 @@ import ./viewer { viewer }
 
 pub view Play(id: PuzzleId) {
   live playing = game(id)
-  live looking = viewer(@playing.puzzle.sightings, @playing.diary.options(), @playing.spelled_out)
+  live looking = viewer(@playing.puzzle.sightings, @playing.diary, @playing.spelled_out)
   var listener = shortcuts.Listener()
   var is_helping = false
 

@@ -11,19 +11,29 @@ pub view Scope(game: game, viewer: viewer) {
 
   <p class="caption">
     <b>{@said}</b>
-    if judge.standing(viewer.sighting, game.diary) == :clashes {
-      <span class="danger">"Your diary puts the snail somewhere else."</span>
-    } else {
+    if judge.standing(viewer.sighting, game.diary) != :clashes {
       <span class="muted">{wording.bounds(viewer.sighting)}</span>
+    } else if viewer.snail is not none and viewer.sighting.shape() == :band {
+      // A band can be missed by less than a pixel, and then only the fractions show it.
+      <span class="danger">"Yours is outside {wording.bounds(viewer.sighting)}"</span>
+    } else {
+      <span class="danger">"Your diary puts the snail somewhere else."</span>
     }
   </p>
-  <Stage
-    scene={viewer.scene}
-    description={@said}
-    quarter_label="Zoom toward"
-    on.quarter={viewer.zoom_in(value)}
-    on.point={viewer.point_at(value)}
-  />
+  <div class="picture">
+    <Stage
+      scene={viewer.scene}
+      description={@said}
+      quarter_label="Zoom toward"
+      on.quarter={viewer.zoom_in(value)}
+      on.point={viewer.point_at(value)}
+    />
+    if viewer.snail is some(place) {
+      <p class="place">
+        <Icon name={icons.snail}/><span class="roomy-only">"Your snail: "</span>{place.describe()}
+      </p>
+    }
+  </div>
   <div class="under-stage">
     <Crumbs viewer={viewer}/>
     if not viewer.zoom.is_empty() {

@@ -1,5 +1,5 @@
-import test_tabs { css }
-import ./helpers { color_at, filled_squares, open_puzzle, text_of }
+import test_tabs { BrowserTab, TestColor, css }
+import ./helpers { color_at, filled_squares, open_puzzle, pick_all, text_of }
 
 with test_tabs
 
@@ -73,4 +73,51 @@ test "a band has no tick when the diary leaves the snail no way to be in it" {
 test "a sighting's button has a map of it, with north at the top" {
   tab = open_puzzle("lesson-1")
   expect tab.attribute(css(".map polygon"), "points") == "0.75,0.625 0.75,0.5 0.625,0.5 0.625,0.625"
+}
+
+// The snail's dot is on the exact place, and its neck is just east of that.
+fn has_pinned_snail(tab: BrowserTab, east: F64, north: F64) -> Bool {
+  color_at(tab, east + 0.028, north + 0.01) == TestColor { r: 246, g: 227, b: 189, a: 255 }
+    and color_at(tab, east, north) == TestColor { r: 34, g: 48, b: 27, a: 255 }
+}
+
+test "once every day up to a sighting's is settled, the snail is drawn where the diary puts it" {
+  tab = open_puzzle("week-1")
+  owl = "Owl’s band on day 5"
+  pick_all(tab, ["Romaine", "Romaine", "Lollo", "Iceberg", "Lollo"])
+  tab.click(owl)
+  expect tab.attribute(owl, "aria-description") == "Clashes with your diary"
+  expect text_of(tab, ".place") == "Your snail: 21/80 east, 7/20 north"
+  expect text_of(tab, ".caption span") == "Yours is outside east − north from 0 to 1/4"
+  expect has_pinned_snail(tab, 0.2625, 0.35)
+
+  tab.click("Day 2, Butterhead")
+  expect tab.attribute(owl, "aria-description") == "Agrees with your diary"
+  expect text_of(tab, ".place") == "Your snail: 13/40 east, 23/80 north"
+  expect has_pinned_snail(tab, 0.325, 0.2875) and not has_pinned_snail(tab, 0.2625, 0.35)
+
+  tab.click("Day 1, Romaine")
+  expect text_of(tab, ".place") == "" and not has_pinned_snail(tab, 0.325, 0.2875)
+}
+
+test "the snail is on the chosen sighting's day, and follows the zoom" {
+  tab = open_puzzle("week-1")
+  pick_all(tab, ["Romaine", "Butterhead", "Lollo", "Iceberg", "Lollo"])
+  expect text_of(tab, ".place") == "Your snail: 3/10 east, 3/20 north"
+  tab.press("a")
+  expect has_pinned_snail(tab, 0.6, 0.3)
+  tab.click("Mole’s bed on day 7")
+  expect text_of(tab, ".place") == ""
+}
+
+test "on a phone, the longest fractions fit, and move nothing" {
+  tab = open_puzzle("fortnight-1")
+  pick_all(tab, ["Iceberg"; 13])
+  tab.resize(340, 640)
+  tab.click("Newt’s band on day 14")
+  garden = tab.bounding_box(css("canvas"))
+  tab.click("Day 14, Iceberg")
+  expect text_of(tab, ".place") == "81917/81920 east, 20479/20480 north"
+  expect tab.bounding_box(css("canvas")) == garden
+  expect tab.bounding_box(css(".place")).width < garden.width
 }

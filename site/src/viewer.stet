@@ -1,9 +1,9 @@
 // The state of what the player is looking at in the garden.
-import ./deduce { Options }
+import ./diary { Diary }
 import ./garden { Day, Lettuce }
 import ./judge { Step }
 import ./paint/lantern { Lens }
-import ./paint/plane { Spot }
+import ./paint/plane { Spot, spot_of }
 import ./paint/scene { Scene }
 import ./paint/trail { most_quarters }
 import ./quarters { Square, square_at }
@@ -11,7 +11,7 @@ import ./sighting { Sighting }
 import ./tiling { Tile, tiles }
 
 // `step` is a deduction that a hint is spelling out.
-pub helper viewer(sightings: List<Sighting>, options: Options, step: Step?) {
+pub helper viewer(sightings: List<Sighting>, diary: Diary, step: Step?) {
   pub var index: Size = 0
 
   // The quarters that have been zoomed into, from the largest down.
@@ -32,13 +32,17 @@ pub helper viewer(sightings: List<Sighting>, options: Options, step: Step?) {
   // The zoom, followed by the quarters under the pointer.
   pub live path = @zoom + (@spot.map(it => it.quarters(@sighting.depth - @zoom.size)) else [])
 
-  live quarters = tiles(@sighting, options)
+  live quarters = tiles(@sighting, diary.options())
+
+  // Where the diary puts the snail on the sighting's day.
+  pub live snail = diary.place_on(@sighting.day)
 
   pub live scene = Scene.lens(Lens {
     sighting: @sighting,
     tiles: @quarters,
     shown: square_at(@zoom),
     ringed: ringed(),
+    snail: @snail.map(point => spot_of(point)),
   })
 
   // A hint's outlines are only on its own sighting, and a zoom can leave them all out of view.
@@ -96,7 +100,7 @@ pub helper viewer(sightings: List<Sighting>, options: Options, step: Step?) {
 
     @zoom.clear()
     @spot = none
-    for day in 0..=options.size {
+    for day in 0..=diary.entries.size {
       @replay_day = day
       await sleep(if sightings.any(it => it.day == day) { 1.8s } else { 1s })
     }

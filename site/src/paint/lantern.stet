@@ -3,10 +3,11 @@ import browser
 import ../tiling { Tile }
 import ../quarters { Square }
 import ../sighting { Sighting }
-import ./brush { Brush, color_of }
+import ./brush { Brush, color_of, ink }
 import ./outline { outline }
-import ./plane { Pixel, patch_of, picture_size, plot_size, whole_plot }
+import ./plane { Pixel, Spot, patch_of, picture_size, plot_size, whole_plot }
 import ./scenery
+import ./snail { snail }
 
 const soil = "#6b4a35"
 const lamplight = "#ffeb8a"
@@ -16,6 +17,7 @@ pub data Lens {
   tiles: List<Tile>,
   shown: Square,         // The camera is on this square, or on its way there.
   ringed: List<Square>,  // These are being pointed at.
+  snail: Spot?,          // The diary puts it here.
 }
 
 pub fn paint_lens(brush: Brush, lens: Lens) {
@@ -46,6 +48,22 @@ pub fn paint_lens(brush: Brush, lens: Lens) {
   })
 
   scenery.border(brush, lens.shown)
+  if lens.snail is some(spot) and brush.camera.has(spot) { pin_snail(brush, spot, lens.sighting) }
+}
+
+// The snail is far wider than a near miss, so the edges run over it, and a dot has its exact place.
+fn pin_snail(brush: Brush, spot: Spot, sighting: Sighting) {
+  at = brush.pixel(spot)
+  snail(brush, at, true)
+  brush.within_plot(() => {
+    brush.pen.begin_path()
+    brush.pen.rect(at.x - 26.0, at.y - 22.0, 54.0, 36.0)
+    brush.pen.clip()
+    edges(brush, sighting)
+  })
+
+  brush.disc(at, 4.0, "white")
+  brush.disc(at, 2.8, ink)
 }
 
 // Quarters that the diary has ruled out are bare soil. Larger quarters have wider paths.

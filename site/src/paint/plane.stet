@@ -48,6 +48,10 @@ pub fn Patch.at(self, east: F64, north: F64) -> Spot {
   Spot { x: @x + east * @size, y: @y + north * @size }
 }
 
+pub fn Patch.has(self, spot: Spot) -> Bool {
+  @x <= spot.x <= @x + @size and @y <= spot.y <= @y + @size
+}
+
 // The nested quarters of the whole plot that a spot lies in, from the largest down.
 pub fn Spot.quarters(self, count: Size) -> List<Lettuce> {
   var path = List<Lettuce>(), spot = self
