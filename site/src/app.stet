@@ -8,6 +8,7 @@ import ./catalog { PuzzleId }
 import ./home { Home }
 import ./paint/lettering { CanvasLettering, Lettering }
 import ./play { Play }
+import ./progress
 
 with Lettering = CanvasLettering {}
 
@@ -20,6 +21,16 @@ task greet_screen {
   if not @slug.is_empty() and PuzzleId.parse(@slug) is none {
     toasts.show("That link doesn’t name a puzzle. Pick one from the list.", kind: :warning)
   }
+}
+
+task report_damage {
+  run while progress.is_unreadable
+
+  toasts.show(
+    "Your saved progress couldn’t be read, so some or all of it is missing.",
+    kind: :warning,
+    duration: 0s,
+  )
 }
 
 view Page() {

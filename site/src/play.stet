@@ -1,11 +1,13 @@
 // The screen for one puzzle.
 import icons { Icon }
 import widgets/shortcuts
+import widgets/toasts
 import ./catalog { PuzzleId }
 import ./coach { Coach, give_hint }
 import ./commands { Help, Order, commands }
 import ./game { game }
 import ./grid { Grid }
+import ./progress
 import ./replay { Replay }
 import ./scope { Scope }
 import ./viewer { viewer }
@@ -20,6 +22,12 @@ pub view Play(id: PuzzleId) {
     restart on @playing.is_solved
 
     if @playing.is_solved { @looking.replay() } else { @looking.stop_at(none) }
+  }
+
+  task report_damage {
+    run while progress.is_passed_over(id, @playing.puzzle.days())
+
+    toasts.show("This puzzle’s saved diary couldn’t be read.", kind: :warning, duration: 0s)
   }
 
   fn obey(order: Order) {

@@ -14,6 +14,17 @@ Progress is Json
 
 live saved = storage.slot("halfway-to-the-lettuce", Progress {})
 
+// A save has set aside text that it couldn't read.
+var has_set_aside = false
+
+pub live is_unreadable = @has_set_aside or @saved.is_unreadable
+
+// A tab that's behind may not have heard of the damage, and its save would hide it.
+fn check_for_damage() {
+  @saved.read_again()
+  @has_set_aside = @is_unreadable
+}
+
 // A saved diary with the wrong number of days can't be this puzzle's, so it's passed over.
 fn Progress.diary_of(self, id: PuzzleId, days: Day) -> Diary {
   if @diaries.get(id.slug()) is some(diary) and diary.entries.size == days { return diary }
@@ -22,8 +33,13 @@ fn Progress.diary_of(self, id: PuzzleId, days: Day) -> Diary {
 
 pub fn diary_of(id: PuzzleId, days: Day) -> Diary { @saved.value.diary_of(id, days) }
 
+pub fn is_passed_over(id: PuzzleId, days: Day) -> Bool {
+  @saved.value.diaries.get(id.slug()) is some(diary) and diary.entries.size != days
+}
+
 // `edited` is what this tab has made of the diary that it `saw`.
 pub fn save(id: PuzzleId, puzzle: Puzzle, saw: Diary, edited: Diary) {
+  check_for_damage()
   @saved.change(it => {
     diary = it.diary_of(id, puzzle.days()).with_edits(saw, edited)
     if judge.is_solved(puzzle, diary) { it.solved.add(id.slug()) }

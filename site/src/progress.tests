@@ -1,7 +1,9 @@
-import test_tabs { css }
+import test_tabs { css, wait }
 import ./helpers { open_puzzle, pick_all, row, text_of }
 
 with test_tabs
+
+const unreadable = "Your saved progress couldn’t be read, so some or all of it is missing."
 
 test "each puzzle keeps its own diary, through a reload" {
   tab = open_puzzle("lesson-1")
@@ -57,6 +59,35 @@ test "a damaged save leaves a blank diary that can be played" {
   tab.reload()
   tab.click("Day 3, Lollo")
   expect row(tab, 1) == "...." and row(tab, 3) == "..O."
+}
+
+test "the player is told once of a save that can't be read, on any screen" {
+  tab = open_puzzle(each("", "week-1"))
+  expect not tab.is_visible(unreadable)
+  tab.store(
+    :local,
+    "halfway-to-the-lettuce",
+    `{"diaries":{"week-2":{"entries":[{"picked":"kale"}]}}}`,
+  )
+  tab.reload()
+  wait(1m)
+  expect tab.texts(css(".toast")) == ["{unreadable} ×"]
+}
+
+test "a tab that finds the damage as it saves tells the player, and sets the text aside" {
+  tab = open_puzzle("week-1")
+  tab.store(:local, "halfway-to-the-lettuce", "nonsense", is_heard: each(false, true))
+  for cell in ["Day 1, Lollo", "Day 2, Lollo"] { tab.click(cell) }
+  expect tab.texts(css(".toast")) == ["{unreadable} ×"]
+  expect tab.stored(:local, "halfway-to-the-lettuce.unread") == "nonsense"
+  tab.reload()
+  expect not tab.is_visible(unreadable) and row(tab, 1) == "..O."
+}
+
+test "the player is told of a diary that has the wrong number of days" {
+  tab = open_puzzle("week-1")
+  tab.store(:local, "halfway-to-the-lettuce", `{"diaries":{"week-1":{"entries":[{}]}}}`)
+  expect tab.texts(css(".toast")) == ["This puzzle’s saved diary couldn’t be read. ×"]
 }
 
 test "a puzzle can be played when nothing can be saved" {
