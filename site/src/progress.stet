@@ -1,18 +1,13 @@
 // What the browser remembers: each puzzle's diary, and which puzzles have been solved.
-import json { Json }
 import storage
 import ./catalog { PuzzleId, gardens_per_level }
 import ./diary { Diary }
 import ./garden { Day }
-import ./judge
+import ./notebook { Notebook }
 import ./puzzle { Puzzle }
 import ./setter { Level }
 
-// Both go by a puzzle's slug. A puzzle stays solved even if its diary is rubbed out.
-data Progress { diaries: Map<Text, Diary> = Map(), solved: Set<Text> = Set() }
-Progress is Json
-
-live saved = storage.slot("halfway-to-the-lettuce", Progress {})
+live saved = storage.slot("halfway-to-the-lettuce", Notebook())
 
 // A save has set aside text that it couldn't read.
 var has_set_aside = false
@@ -25,12 +20,6 @@ fn check_for_damage() {
   @has_set_aside = @is_unreadable
 }
 
-// A saved diary with the wrong number of days can't be this puzzle's, so it's passed over.
-fn Progress.diary_of(self, id: PuzzleId, days: Day) -> Diary {
-  if @diaries.get(id.slug()) is some(diary) and diary.entries.size == days { return diary }
-  Diary.blank(days)
-}
-
 pub fn diary_of(id: PuzzleId, days: Day) -> Diary { @saved.value.diary_of(id, days) }
 
 pub fn is_passed_over(id: PuzzleId, days: Day) -> Bool {
@@ -40,11 +29,7 @@ pub fn is_passed_over(id: PuzzleId, days: Day) -> Bool {
 // `edited` is what this tab has made of the diary that it `saw`.
 pub fn save(id: PuzzleId, puzzle: Puzzle, saw: Diary, edited: Diary) {
   check_for_damage()
-  @saved.change(it => {
-    diary = it.diary_of(id, puzzle.days()).with_edits(saw, edited)
-    if judge.is_solved(puzzle, diary) { it.solved.add(id.slug()) }
-    it.diaries[id.slug()] = diary
-  })
+  @saved.change(it => it.write(id, puzzle, saw, edited))
 }
 
 pub fn is_solved(id: PuzzleId) -> Bool { @saved.value.solved.has(id.slug()) }
