@@ -18,6 +18,7 @@ pub helper game(id: PuzzleId) {
   // A hint comes in two parts. It first says where to look, and then, if asked, what's there.
   pub var hint: Hint? = none
   pub var is_spelled_out = false
+  var hinted_diary = @diary
 
   pub live spelled_out: Step? = if @is_spelled_out and @hint is some(:step(step)) {
     step
@@ -26,6 +27,7 @@ pub helper game(id: PuzzleId) {
   }
 
   pub live is_solved = judge.is_solved(@puzzle, @diary)
+  pub live star = progress.star_of(id)
   pub live is_blank = @diary == Diary.blank(@puzzle.days())
 
   pub fn take_up(chosen: Tool) { @tool = chosen }
@@ -45,6 +47,9 @@ pub helper game(id: PuzzleId) {
   pub fn start_over() { write(it => it = Diary.blank(it.entries.size)) }
 
   pub fn ask_for_hint() {
+    // This comes first, since it may bring in another tab's marks.
+    progress.note_hint(id, @puzzle.days())
+    @hinted_diary = @diary
     next = judge.hint(@puzzle, @diary)
     @is_spelled_out = next == @hint
     @hint = next
@@ -60,7 +65,7 @@ pub helper game(id: PuzzleId) {
   task follow_diary {
     restart on @diary
 
-    @hint = none
+    if @diary != @hinted_diary { @hint = none }
     if @diary != @last_saved { @history.clear() }
   }
 

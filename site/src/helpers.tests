@@ -67,6 +67,27 @@ pub fn point_at(tab: BrowserTab, east: F64, north: F64) {
   tab.point_at(css(".stage"), (0.08 + 0.84 * east) * width, (0.92 - 0.84 * north) * width)
 }
 
+pub const stroll_1: [Str; 5] = ["Butterhead", "Iceberg", "Romaine", "Iceberg", "Iceberg"]
+pub const stroll_2: [Str; 5] = ["Butterhead", "Iceberg", "Iceberg", "Lollo", "Romaine"]
+
+pub const notebook_key = "halfway-to-the-lettuce"
+pub const ledger_key = "halfway-to-the-lettuce-ledger"
+
+// Takes steps in a browser of their own, and then puts what they saved in the tab's browser without
+// its hearing, as if the tab had been frozen meanwhile.
+pub fn behind_its_back(tab: BrowserTab, slug: Str, steps: fn(BrowserTab)) {
+  other = open_blank_tab(browser: "other")
+  other.set_reduced_motion(true)
+  for key in [notebook_key, ledger_key] { other.store(:local, key, tab.stored(:local, key)) }
+  other.visit("/?puzzle={slug}")
+  steps(other)
+  for key in [notebook_key, ledger_key] {
+    tab.store(:local, key, other.stored(:local, key), is_heard: false)
+  }
+
+  other.close()
+}
+
 // Picks a lettuce for each day, from day 1.
 pub fn pick_all(tab: BrowserTab, titles: [Str]) {
   for i, title in titles { tab.click("Day {i + 1}, {title}") }

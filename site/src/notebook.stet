@@ -19,6 +19,14 @@ pub type Notebook {
 
 pub Notebook is Json
 
+// How far a puzzle has ever been taken. One that's `played` has a diary, which may be blank.
+pub type Past = unplayed | played | solved
+
+// What a save did to a diary. `solving` takes it from unsolved to solved.
+pub type Outcome = unchanged | changed | solving
+
+pub data Save { past: Past, outcome: Outcome }
+
 pub fn Notebook.new() -> Notebook { Notebook {} }
 
 // A saved diary with the wrong number of days can't be this puzzle's, so it's passed over.
@@ -27,10 +35,31 @@ pub fn Notebook.diary_of(self, id: PuzzleId, days: Day) -> Diary {
   Diary.blank(days)
 }
 
+pub fn Notebook.past_of(self, id: PuzzleId) -> Past {
+  claim (result == :solved) == @solved.has(id.slug())
+  claim (result == :unplayed) == not (@solved.has(id.slug()) or @diaries.has(id.slug()))
+
+  slug = id.slug()
+  if @solved.has(slug) { :solved } else if @diaries.has(slug) { :played } else { :unplayed }
+}
+
+// Gives a puzzle a blank diary, unless it has a diary already.
+pub fn Notebook.open(edit self, id: PuzzleId, days: Day) {
+  claim @past_of(id) != :unplayed and @solved == old @solved
+  claim every slug, diary in old @diaries { @diaries.get(slug) == diary }
+
+  if not @diaries.has(id.slug()) { @diaries[id.slug()] = Diary.blank(days) }
+}
+
 // `edited` is what a tab has made of the diary that it `saw`.
-pub fn Notebook.write(edit self, id: PuzzleId, puzzle: Puzzle, saw: Diary, edited: Diary) {
+pub fn Notebook.write(edit self, id: PuzzleId, puzzle: Puzzle, saw: Diary, edited: Diary) -> Save {
   require saw.entries.size == puzzle.days() and edited.entries.size == puzzle.days()
-  spec merged = (old @diary_of(id, puzzle.days())).with_edits(saw, edited)
+  spec was = old @diary_of(id, puzzle.days())
+  spec merged = was.with_edits(saw, edited)
+  claim result.past == old @past_of(id)
+  claim (result.outcome == :unchanged) == (merged == was)
+  claim (result.outcome == :solving)
+    == (is_finished(merged, puzzle.answer) and not is_finished(was, puzzle.answer))
   claim @diaries.get(id.slug()) == merged
   claim @solved.has(id.slug()) == (old @solved.has(id.slug()) or is_finished(merged, puzzle.answer))
   claim every slug: Text {
@@ -39,7 +68,18 @@ pub fn Notebook.write(edit self, id: PuzzleId, puzzle: Puzzle, saw: Diary, edite
     }
   }
 
-  diary = @diary_of(id, puzzle.days()).with_edits(saw, edited)
-  if judge.is_solved(puzzle, diary) { @solved.add(id.slug()) }
+  (past, before) = (@past_of(id), @diary_of(id, puzzle.days()))
+  diary = before.with_edits(saw, edited)
+  is_solved = judge.is_solved(puzzle, diary)
+  outcome: Outcome = if diary == before {
+    :unchanged
+  } else if is_solved and not judge.is_solved(puzzle, before) {
+    :solving
+  } else {
+    :changed
+  }
+
+  if is_solved { @solved.add(id.slug()) }
   @diaries[id.slug()] = diary
+  Save { past, outcome }
 }

@@ -1,6 +1,7 @@
 .play { --around-stage: 11.5rem; padding-block: 0.6rem 1.5rem }
 
 header { grid-column: 1 / -1; display: flex; gap: 0.75rem; align-items: center }
+.heading { flex: 1; display: flex; gap: 0 1.25rem; align-items: center; min-width: 0 }
 h1 { font-size: 1.5rem; line-height: 1.2 }
 .tally { margin-inline-start: auto; color: var(--muted-foreground); white-space: nowrap }
 .tally.solved { color: var(--primary-text); font-weight: 700 }
@@ -11,6 +12,13 @@ h1 { font-size: 1.5rem; line-height: 1.2 }
 
 .scene { position: sticky; top: 0.5rem }
 .side { container-type: inline-size }
+
+/* Where it's narrow, the star goes under the title, and the header is no taller for it. */
+@media (max-width: 820px) {
+  .heading { display: grid; grid-template-columns: 1fr auto; column-gap: 0.25rem }
+  .heading:has(.prize) h1 { font-size: 1.05rem }
+  .prize { grid-column: 1 / -1; font-size: 0.8rem; line-height: 1.2 }
+}
 
 /* On a phone the garden stays in view, and the diary scrolls beneath it. */
 @media (max-width: 820px) and (orientation: portrait) {

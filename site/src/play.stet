@@ -10,6 +10,7 @@ import ./grid { Grid }
 import ./progress
 import ./replay { Replay }
 import ./scope { Scope }
+import ./star { StarNote }
 import ./viewer { viewer }
 
 pub view Play(id: PuzzleId) {
@@ -53,14 +54,17 @@ pub view Play(id: PuzzleId) {
       <a class="button ghost" href="/" aria-label="All gardens">
         <Icon name={icons.arrow_left}/><span class="wide-only">"All gardens"</span>
       </a>
-      <h1>{id.title()}</h1>
-      <p class="tally" class.solved={@playing.is_solved}>
-        if @playing.is_solved {
-          "Solved"
-        } else {
-          "{@playing.diary.settled_days()} of {@playing.puzzle.days()} days"
-        }
-      </p>
+      <div class="heading">
+        <h1>{id.title()}</h1>
+        <p class="tally" class.solved={@playing.is_solved}>
+          if @playing.is_solved {
+            "Solved"
+          } else {
+            "{@playing.diary.settled_days()} of {@playing.puzzle.days()} days"
+          }
+        </p>
+        if @playing.star is some(star) { <StarNote id="star" class="prize" star={star}/> }
+      </div>
       <IconButton label="Help" on.click={@is_helping = true}>
         <Icon name={icons.circle_help}/>
       </IconButton>
@@ -106,7 +110,12 @@ view Tools(game: game, viewer: viewer) {
     <IconButton label="Start over" disabled={game.is_blank} on.click={game.start_over()}>
       <Icon name={icons.eraser}/>
     </IconButton>
-    <button aria-label="Hint" disabled={game.is_solved} on.click={give_hint(game, viewer)}>
+    <button
+      aria-label="Hint"
+      aria-describedby={if game.star == :to_win { "star" }}
+      disabled={game.is_solved}
+      on.click={give_hint(game, viewer)}
+    >
       <Icon name={icons.lightbulb}/><span class="wide-only">"Hint"</span>
     </button>
   </div>

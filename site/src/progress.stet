@@ -1,41 +1,56 @@
-// What the browser remembers: each puzzle's diary, and which puzzles have been solved.
+// What the browser remembers: the notebook and the ledger. Each change is made to the newest saved
+// value, and not to this tab's, which may be behind.
 import storage
 import ./catalog { PuzzleId, gardens_per_level }
 import ./diary { Diary }
 import ./garden { Day }
+import ./ledger { Ledger, Star }
 import ./notebook { Notebook }
 import ./puzzle { Puzzle }
 import ./setter { Level }
 
-live saved = storage.slot("halfway-to-the-lettuce", Notebook())
+live notebook = storage.slot("halfway-to-the-lettuce", Notebook())
+live ledger = storage.slot("halfway-to-the-lettuce-ledger", Ledger())
 
 // A save has set aside text that it couldn't read.
 var has_set_aside = false
 
-pub live is_unreadable = @has_set_aside or @saved.is_unreadable
+pub live is_unreadable = @has_set_aside or @notebook.is_unreadable or @ledger.is_unreadable
 
 // A tab that's behind may not have heard of the damage, and its save would hide it.
 fn check_for_damage() {
-  @saved.read_again()
+  @notebook.read_again()
+  @ledger.read_again()
   @has_set_aside = @is_unreadable
 }
 
-pub fn diary_of(id: PuzzleId, days: Day) -> Diary { @saved.value.diary_of(id, days) }
+pub fn diary_of(id: PuzzleId, days: Day) -> Diary { @notebook.value.diary_of(id, days) }
 
 pub fn is_passed_over(id: PuzzleId, days: Day) -> Bool {
-  @saved.value.diaries.get(id.slug()) is some(diary) and diary.entries.size != days
+  @notebook.value.diaries.get(id.slug()) is some(diary) and diary.entries.size != days
 }
 
 // `edited` is what this tab has made of the diary that it `saw`.
 pub fn save(id: PuzzleId, puzzle: Puzzle, saw: Diary, edited: Diary) {
   check_for_damage()
-  @saved.change(it => it.write(id, puzzle, saw, edited))
+  saved = @notebook.change(it => it.write(id, puzzle, saw, edited))
+  if id is :garden(_, _) { @ledger.change(it => it.note_save(id, saved)) }
 }
 
-pub fn is_solved(id: PuzzleId) -> Bool { @saved.value.solved.has(id.slug()) }
+// The garden is given a diary too, so that its star stays lost even if the ledger is damaged.
+pub fn note_hint(id: PuzzleId, days: Day) {
+  if id is :lesson(_) { return }
+  check_for_damage()
+  @ledger.change(it => it.note_hint(id))
+  @notebook.change(it => it.open(id, days))
+}
+
+pub fn star_of(id: PuzzleId) -> Star? { @ledger.value.star_of(id, @notebook.value.past_of(id)) }
+
+pub fn is_solved(id: PuzzleId) -> Bool { @notebook.value.solved.has(id.slug()) }
 
 pub fn solved_count(level: Level) -> Int {
-  @saved.value.solved.count(
+  @notebook.value.solved.count(
     slug => PuzzleId.parse(slug) is some(:garden(its_level, _)) and its_level == level
   )
 }

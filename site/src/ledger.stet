@@ -1,0 +1,55 @@
+// What the player has earned in the gardens. It's saved apart from the notebook, because a tab that
+// still runs the page from before there were stars drops all that it doesn't know of when it saves.
+import json { Json }
+import ./catalog { PuzzleId }
+import ./notebook { Past, Save }
+
+pub type Star = to_win | lost | won
+
+// `stars` goes by a garden's slug.
+pub type Ledger { pub readonly stars: Map<Text, Star> = Map() }
+  // Once a star is won or lost, it stays that way.
+  claim every method {
+    every slug, star in old @stars { star == :to_win or @stars.get(slug) == star }
+  }
+
+pub Star is Json
+pub Ledger is Json
+
+pub fn Ledger.new() -> Ledger { Ledger {} }
+
+// If a garden was played or solved and the ledger wasn't told, there's no knowing what hints it
+// had.
+table star_for(recorded: Star?, past: Past) -> Star {
+  some(:won)    | _                    => :won
+  some(:to_win) | :unplayed or :played => :to_win
+  none          | :unplayed            => :to_win
+  _             | _                    => :lost
+}
+
+// A lesson has none.
+pub fn Ledger.star_of(self, id: PuzzleId, past: Past) -> Star? {
+  if id is :garden(_, _) { star_for(@stars.get(id.slug()), past) } else { none }
+}
+
+pub fn Ledger.note_hint(edit self, id: PuzzleId) {
+  claim every past: Past { @star_of(id, past) != :to_win }
+  claim every slug: Text { (@stars.get(slug) == :won) == (old @stars.get(slug) == :won) }
+  claim every slug: Text {
+    slug == id.slug() or @stars.get(slug) == old @stars.get(slug)
+  }
+
+  if id is :garden(_, _) and @stars.get(id.slug()) != :won { @stars[id.slug()] = :lost }
+}
+
+pub fn Ledger.note_save(edit self, id: PuzzleId, save: Save) {
+  spec was = old @star_of(id, save.past)
+  claim @star_of(id, save.past)
+    == if was == :to_win and save.outcome == :solving { some(:won) } else { was }
+  claim every slug: Text {
+    slug == id.slug() or @stars.get(slug) == old @stars.get(slug)
+  }
+
+  star = @star_of(id, save.past) else return
+  @stars[id.slug()] = if star == :to_win and save.outcome == :solving { :won } else { star }
+}

@@ -1,0 +1,116 @@
+import test_tabs { css }
+import ./helpers {
+  behind_its_back, ledger_key, notebook_key, open_puzzle, pick_all, row, stroll_1, stroll_2,
+  text_of,
+}
+
+with test_tabs
+
+const to_win = "Star to win. Hint will cost it."
+
+test "a garden that's solved with no hint wins its star, and keeps it through Start over and a hint" {
+  tab = open_puzzle("stroll-2")
+  expect text_of(tab, ".star") == to_win
+  pick_all(tab, stroll_2[..4])
+  expect text_of(tab, ".star") == to_win
+  tab.click("Day 5, Romaine")
+  expect text_of(tab, ".star") == "Star won"
+  for button in ["Start over", "Hint"] { tab.click(button) }
+  tab.reload()
+  expect text_of(tab, ".star") == "Star won"
+}
+
+test "asking for a hint loses the star at once, and nothing brings the chance back" {
+  set_time_limit(120s)
+  tab = open_puzzle("stroll-1")
+  tab.click("Day 1, Lollo")
+  if each(true, false) { tab.click("Hint") } else { tab.press("h") }
+  expect text_of(tab, ".star") == "Star lost" and tab.is_visible("Clear day 1")
+  for button in ["Undo", "Redo", "Start over"] { tab.click(button) }
+  tab.reload()
+  for _ in 0..2 {
+    pick_all(tab, stroll_1)
+    expect text_of(tab, ".tally") == "Solved" and text_of(tab, ".star") == "Star lost"
+    tab.click("Start over")
+  }
+}
+
+test "a lesson has no star, and its hints cost no garden one" {
+  tab = open_puzzle("lesson-1")
+  tab.click("Hint")
+  expect tab.count(css(".star")) == 0
+  tab.visit("/?puzzle=stroll-1")
+  expect text_of(tab, ".star") == to_win
+}
+
+test "a hint in one tab costs the star in another that hasn't heard of it" {
+  set_time_limit(120s)
+  tab = open_puzzle("stroll-1")
+  pick_all(tab, stroll_1[..4])
+  behind_its_back(tab, "stroll-1", other => other.click("Hint"))
+  expect text_of(tab, ".star") == to_win
+  second = open_puzzle("stroll-1")
+  tab.click("Day 5, Iceberg")
+  for it in [tab, second] {
+    expect text_of(it, ".tally") == "Solved" and text_of(it, ".star") == "Star lost"
+  }
+}
+
+test "a tab that's behind takes away no star, whether it marks or asks for a hint" {
+  set_time_limit(120s)
+  tab = open_puzzle("stroll-1")
+  tab.click("Day 1, Lollo")
+  behind_its_back(tab, "stroll-1", other => pick_all(other, stroll_1))
+  tab.click(each("Hint", "Start over", "Day 2, Lollo"))
+  tab.reload()
+  expect text_of(tab, ".star") == "Star won"
+}
+
+test "a tab that's behind gets the hint that it pays for, about the diary as it now is" {
+  tab = open_puzzle("stroll-1")
+  behind_its_back(tab, "stroll-1", other => other.click("Day 2, Lollo"))
+  tab.click("Hint")
+  expect row(tab, 2) == "..O." and tab.is_visible("Clear day 2")
+}
+
+test "a garden with a diary from before there were stars can't earn one, even if it's blank" {
+  tab = open_puzzle("")
+  first_day = each(`{}`, `{"crossed":["lollo"]}`)
+  tab.store(
+    :local,
+    notebook_key,
+    `{"diaries":{"stroll-2":{"entries":[` + first_day + `,{},{},{},{}]}}}`,
+  )
+  tab.visit("/?puzzle=stroll-2")
+  expect text_of(tab, ".star") == "Star lost"
+  pick_all(tab, stroll_2)
+  expect text_of(tab, ".tally") == "Solved" and text_of(tab, ".star") == "Star lost"
+}
+
+test "damage to either saved value is reported, and doesn't forgive a hint" {
+  tab = open_puzzle("stroll-1")
+  tab.press("h")
+  tab.store(:local, each(notebook_key, ledger_key), "nonsense")
+  tab.reload()
+  expect tab.has_text(css(".toast"), "couldn’t be read")
+  pick_all(tab, stroll_1)
+  expect text_of(tab, ".star") == "Star lost"
+}
+
+test "a hint that couldn't be saved at first still costs the star" {
+  tab = open_puzzle("stroll-1")
+  tab.set_storage_full(true)
+  tab.press("h")
+  tab.set_storage_full(false)
+  pick_all(tab, stroll_1)
+  tab.reload()
+  expect text_of(tab, ".tally") == "Solved" and text_of(tab, ".star") == "Star lost"
+}
+
+test "on a phone, the warning stays in view beside the last day" {
+  tab = open_puzzle("fortnight-999")
+  tab.resize(340, 640)
+  tab.focus("Day 14, Lollo")
+  expect text_of(tab, ".star") == to_win and tab.bounding_box(css(".star")).y >= 0.0
+  expect not tab.overflows_horizontally(css(".heading"))
+}
