@@ -1,25 +1,30 @@
-// Chooses the screen. A puzzle is named in the query, as in ?puzzle=week-12, so that the page needs
-// nothing from its host but to serve files.
+// Chooses the screen. It's named in the query, as in ?puzzle=week-12 or ?book=week, so that the
+// page needs nothing from its host but to serve files.
 import browser
 import router
 import widgets/toasts
 import widgets/tooltips
+import ./book { Book }
 import ./catalog { PuzzleId }
 import ./home { Home }
 import ./paint/lettering { CanvasLettering, Lettering }
 import ./play { Play }
 import ./progress
+import ./setter { Level }
 
 with Lettering = CanvasLettering {}
 
 live slug = router.query("puzzle") else ""
+live book = router.query("book")
 
 task greet_screen {
-  restart on @slug
+  restart on @slug, @book
 
   window.scroll_to(0, 0)
   if not @slug.is_empty() and PuzzleId.parse(@slug) is none {
     toasts.show("That link doesn’t name a puzzle. Pick one from the list.", kind: :warning)
+  } else if @slug.is_empty() and @book is some(name) and Level.from_name(name) is none {
+    toasts.show("That link doesn’t name a book. Pick one from the list.", kind: :warning)
   }
 }
 
@@ -34,7 +39,14 @@ task report_damage {
 }
 
 view Page() {
-  if PuzzleId.parse(@slug) is some(id) { <Play key={@slug} id={id}/> } else { <Home/> }
+  if PuzzleId.parse(@slug) is some(id) {
+    <Play key={@slug} id={id}/>
+  } else if Level.from_name(@book else "") is some(level) {
+    <Book key={level} level={level}/>
+  } else {
+    <Home/>
+  }
+
   <toasts.ToastList/>
   <tooltips.Tooltips/>
 }

@@ -138,4 +138,6 @@ pub fn Diary.place_on(self, day: Day) -> Point? {
   resting_place(settled, day)
 }
 
+pub fn Diary.has_a_mark(self) -> Bool { @entries.any(entry => entry != Entry {}) }
+
 pub fn Diary.settled_days(self) -> Int { @entries.count(entry => entry.settled() is not none) }

@@ -67,6 +67,11 @@ pub fn point_at(tab: BrowserTab, east: F64, north: F64) {
   tab.point_at(css(".stage"), (0.08 + 0.84 * east) * width, (0.92 - 0.84 * north) * width)
 }
 
+pub fn counts_in_book(tab: BrowserTab, level: Str) -> Text {
+  tab.visit("/?book={level}")
+  text_of(tab, ".counts li")
+}
+
 pub const stroll_1: [Str; 5] = ["Butterhead", "Iceberg", "Romaine", "Iceberg", "Iceberg"]
 pub const stroll_2: [Str; 5] = ["Butterhead", "Iceberg", "Iceberg", "Lollo", "Romaine"]
 

@@ -24,6 +24,7 @@ h1 { font-size: 1.5rem; line-height: 1.2 }
 @media (max-width: 820px) and (orientation: portrait) {
   .play { grid-template-rows: auto auto minmax(11rem, 1fr); gap: 0.35rem; height: 100dvh; padding-block: 0.25rem 0 }
   header { gap: 0.25rem }
+  header a { padding-inline: 0.4rem }
   h1 { font-size: 1.1rem }
   .tally { font-size: 0.8rem }
   .scene { position: static; gap: 0.35rem }

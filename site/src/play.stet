@@ -2,6 +2,7 @@
 import icons { Icon }
 import widgets/shortcuts
 import widgets/toasts
+import ./book { book_address }
 import ./catalog { PuzzleId }
 import ./coach { Coach, give_hint }
 import ./commands { Help, Order, commands }
@@ -65,6 +66,15 @@ pub view Play(id: PuzzleId) {
         </p>
         if @playing.star is some(star) { <StarNote id="star" class="prize" star={star}/> }
       </div>
+      if id is :garden(level, number) {
+        <a
+          class="button ghost"
+          href={book_address(level, number: number)}
+          aria-label="{level.title} book"
+        >
+          <Icon name={icons.book_open}/><span class="wide-only">"{level.title} book"</span>
+        </a>
+      }
       <IconButton label="Help" on.click={@is_helping = true}>
         <Icon name={icons.circle_help}/>
       </IconButton>

@@ -1,13 +1,14 @@
 // What the browser remembers: the notebook and the ledger. Each change is made to the newest saved
 // value, and not to this tab's, which may be behind.
 import storage
-import ./catalog { PuzzleId, gardens_per_level }
+import ./catalog { Lesson, PuzzleId }
 import ./diary { Diary }
 import ./garden { Day }
 import ./ledger { Ledger, Star }
 import ./notebook { Notebook }
 import ./puzzle { Puzzle }
 import ./setter { Level }
+import ./states { State }
 
 live notebook = storage.slot("halfway-to-the-lettuce", Notebook())
 live ledger = storage.slot("halfway-to-the-lettuce-ledger", Ledger())
@@ -47,19 +48,8 @@ pub fn note_hint(id: PuzzleId, days: Day) {
 
 pub fn star_of(id: PuzzleId) -> Star? { @ledger.value.star_of(id, @notebook.value.past_of(id)) }
 
-pub fn is_solved(id: PuzzleId) -> Bool { @notebook.value.solved.has(id.slug()) }
+pub fn is_solved(lesson: Lesson) -> Bool { @notebook.value.past_of(:lesson(lesson)) == :solved }
 
-pub fn solved_count(level: Level) -> Int {
-  @notebook.value.solved.count(
-    slug => PuzzleId.parse(slug) is some(:garden(its_level, _)) and its_level == level
-  )
-}
-
-// The level's lowest number that hasn't been solved, or its first if they all have.
-pub fn first_unsolved(level: Level) -> PuzzleId {
-  for number in 1..=gardens_per_level {
-    if not is_solved(:garden(level, number)) { return :garden(level, number) }
-  }
-
-  :garden(level, 1)
+pub fn states_of(level: Level) -> List<State> {
+  states.states_of(@notebook.value, @ledger.value, level)
 }

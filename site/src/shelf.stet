@@ -1,5 +1,6 @@
 // The list of puzzles on the first screen.
 import icons { Icon }
+import ./book { book_address }
 import ./catalog { Lesson, PuzzleId }
 import ./progress
 import ./setter { Level }
@@ -12,15 +13,15 @@ table blurb(level: Level) -> Str {
 }
 
 pub view Shelf() {
-  live next_lesson = Lesson.all.first_where(lesson => not progress.is_solved(:lesson(lesson)))
+  live next_lesson = Lesson.all.first_where(lesson => not progress.is_solved(lesson))
 
   <h2>"Learn to track it"</h2>
   <nav class="lessons" aria-label="Lessons">
     for lesson in Lesson.all {
       id = PuzzleId.lesson(lesson)
       <a href="?puzzle={id.slug()}" class.next={@next_lesson == lesson}>
-        <span class="token" class.done={progress.is_solved(id)}>
-          if progress.is_solved(id) {
+        <span class="token" class.done={progress.is_solved(lesson)}>
+          if progress.is_solved(lesson) {
             <Icon name={icons.check}/><span class="sr-only">"Solved:"</span>
           } else {
             "{Int(lesson) + 1}"
@@ -32,18 +33,29 @@ pub view Shelf() {
   </nav>
   <h2>"Then pick a garden"</h2>
   <nav class="levels" aria-label="Gardens">
+    for level in Level.all { <LevelCard level={level}/> }
+  </nav>
+  <h2>"Or leaf through a book"</h2>
+  <nav class="books" aria-label="Books">
     for level in Level.all {
-      id = progress.first_unsolved(level)
-      solved = progress.solved_count(level)
-      <a href="?puzzle={id.slug()}">
-        <span class="token days">"{level.days()}" <small>"days"</small></span>
-        <span class="words">
-          <b>{id.title()}</b>
-          <small>
-            if solved > 0 { "{solved} solved" } else { {blurb(level)} }
-          </small>
-        </span>
-      </a>
+      <a href={book_address(level)}><Icon name={icons.book_open}/><b>"{level.title} book"</b></a>
     }
   </nav>
+}
+
+// It offers the level's lowest number that hasn't been solved, or its first if they all have.
+view LevelCard(level: Level) {
+  live states = progress.states_of(level)
+  live id = PuzzleId.garden(level, (@states.find_where(state => not state.is_solved()) else 0) + 1)
+  live solved = @states.count(state => state.is_solved())
+
+  <a href="?puzzle={@id.slug()}">
+    <span class="token days">"{level.days()}" <small>"days"</small></span>
+    <span class="words">
+      <b>{@id.title()}</b>
+      <small>
+        if @solved > 0 { "{@solved} solved" } else { {blurb(level)} }
+      </small>
+    </span>
+  </a>
 }

@@ -1,0 +1,68 @@
+// Which state each garden is in. None of this sets a puzzle, so it's quick for a whole level.
+import ./catalog { Number, PuzzleId, gardens_per_level }
+import ./ledger { Ledger }
+import ./notebook { Notebook }
+import ./setter { Level }
+
+pub type State = starred | solved | begun(settled_days: Int) | new
+
+pub fn State.is_solved(self) -> Bool {
+  claim result == (self == :starred or self == :solved)
+
+  self is :starred | :solved
+}
+
+pub fn state_of(notebook: Notebook, ledger: Ledger, level: Level, number: Number) -> State {
+  spec slug = PuzzleId.garden(level, number).slug()
+  spec entries = notebook.diary_of(:garden(level, number), level.days()).entries
+  claim (result == :starred) == (ledger.stars.get(slug) == :won)
+  claim result.is_solved() == (result == :starred or notebook.solved.has(slug))
+  claim (result is :begun(_))
+    == (not result.is_solved()
+      and any entry in entries { entry.picked is not none or not entry.crossed.is_empty() })
+  claim if result is :begun(days) { days == entries.count(entry => entry.settled() is not none) }
+
+  id = PuzzleId.garden(level, number)
+  past = notebook.past_of(id)
+  if ledger.star_of(id, past) == :won { return :starred }
+  match past {
+    :solved => :solved
+    :unplayed => :new
+    :played => {
+      diary = notebook.diary_of(id, level.days())
+      if diary.has_a_mark() { :begun(diary.settled_days()) } else { :new }
+    }
+  }
+}
+
+// The states of a level's gardens, from no. 1.
+pub fn states_of(notebook: Notebook, ledger: Ledger, level: Level) -> List<State> {
+  claim result.size == gardens_per_level
+  claim every i, state in result { state == state_of(notebook, ledger, level, i + 1) }
+
+  List.filled_by(gardens_per_level, i => state_of(notebook, ledger, level, i + 1))
+}
+
+pub data Counts { starred: Int, solved: Int, begun: Int, new: Int }
+
+pub fn counts_of(states: [State]) -> Counts {
+  claim result.starred == states.count(state => state == :starred)
+  claim result.solved == states.count(state => state == :solved)
+  claim result.begun == states.count(state => state is :begun(_))
+  claim result.new == states.count(state => state == :new)
+
+  // Each garden is counted once.
+  claim result.starred + result.solved + result.begun + result.new == states.size
+
+  var counts = Counts { starred: 0, solved: 0, begun: 0, new: 0 }
+  for state in states {
+    match state {
+      :starred => counts.starred += 1
+      :solved => counts.solved += 1
+      :begun(_) => counts.begun += 1
+      :new => counts.new += 1
+    }
+  }
+
+  counts
+}
