@@ -41,16 +41,9 @@ pub fn PuzzleId.title(self) -> Text {
   }
 }
 
-// The lessons lead on to the first stroll, and a level's last garden leads back to its first.
-pub fn PuzzleId.next(self) -> PuzzleId {
-  match self {
-    :lesson(lesson) => if Lesson.all.get(Int(lesson) + 1) is some(next) {
-      :lesson(next)
-    } else {
-      :garden(:stroll, 1)
-    }
-    :garden(level, number) => :garden(level, number % gardens_per_level + 1)
-  }
+// The lessons lead on to the first stroll.
+pub fn Lesson.next(self) -> PuzzleId {
+  if Lesson.all.get(Int(self) + 1) is some(next) { :lesson(next) } else { :garden(:stroll, 1) }
 }
 
 pub fn PuzzleId.puzzle(self) -> Puzzle {

@@ -17,9 +17,7 @@ test "a slug that names no puzzle is refused" {
   expect PuzzleId.parse(slug) is none
 }
 
-test "each puzzle leads to another" {
-  expect PuzzleId.lesson(:bed).next().title() == "Lesson 2: Two stripes"
-  expect PuzzleId.lesson(:band).next().title() == "Stroll no. 1"
-  expect PuzzleId.garden(:week, 12).next().slug() == "week-13"
-  expect PuzzleId.garden(:week, 999).next().slug() == "week-1"
+test "each lesson leads to another puzzle" {
+  expect Lesson.bed.next().title() == "Lesson 2: Two stripes"
+  expect Lesson.band.next().title() == "Stroll no. 1"
 }

@@ -1,8 +1,11 @@
 // The card under the diary that gives hints, and the verdict on a full diary.
 import icons { Icon }
+import ./book { book_address }
 import ./catalog { PuzzleId }
 import ./game { game }
 import ./judge { Step }
+import ./progress
+import ./states { next_unsolved }
 import ./viewer { viewer }
 import ./wording
 
@@ -22,7 +25,7 @@ pub fn give_hint(game: game, viewer: viewer) {
   Window.scroll_into_view("cell-{day}-0")
 }
 
-pub view Coach(game: game, viewer: viewer, next: PuzzleId) {
+pub view Coach(game: game, viewer: viewer, id: PuzzleId) {
   <div class="coach" class.solved={game.is_solved} role="status" tabindex="-1">
     match game.hint {
       some(:mistake(day)) => {
@@ -33,7 +36,7 @@ pub view Coach(game: game, viewer: viewer, next: PuzzleId) {
       none if game.is_solved => {
         <p><b>"Snail tracked!"</b> " No other trail fits the sightings."</p>
         <button on.click={viewer.replay()}>"Replay"</button>
-        <a class="button primary" href="?puzzle={next.slug()}">
+        <a class="button primary" href={address_after(id)}>
           "Next puzzle"<Icon name={icons.arrow_right}/>
         </a>
       }
@@ -45,6 +48,18 @@ pub view Coach(game: game, viewer: viewer, next: PuzzleId) {
       none => {}
     }
   </div>
+}
+
+fn address_after(id: PuzzleId) -> Href {
+  next: PuzzleId = match id {
+    :lesson(lesson) => lesson.next()
+    :garden(level, number) => {
+      unsolved = next_unsolved(progress.states_of(level), number) else return book_address(level)
+      :garden(level, unsolved)
+    }
+  }
+
+  "?puzzle={next.slug()}"
 }
 
 view Deduction(game: game, viewer: viewer, step: Step) {

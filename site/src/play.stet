@@ -90,7 +90,7 @@ pub view Play(id: PuzzleId) {
       if id is :lesson(lesson) { <p class="advice">{lesson.advice()}</p> }
       <Tools game={@playing} viewer={@looking}/>
       <Grid game={@playing} viewer={@looking}/>
-      <Coach next={id.next()} game={@playing} viewer={@looking}/>
+      <Coach id={id} game={@playing} viewer={@looking}/>
     </section>
     if @is_helping { <Help on.close={@is_helping = false}/> }
   </main>

@@ -1,5 +1,6 @@
+import json
 import test_tabs { BrowserTab, TestColor, css, wait }
-import ./helpers { color_at, open_puzzle, pick_all, row, text_of }
+import ./helpers { color_at, notebook_key, open_puzzle, pick_all, row, stroll_1, stroll_2, text_of }
 
 with test_tabs
 
@@ -72,6 +73,31 @@ test "the next puzzle starts afresh, and Back returns to the solved one" {
   expect text_of(tab, ".caption b") == "Robin saw the snail in this bed on day 3"
   tab.back()
   expect text_of(tab, ".tally") == "Solved" and tab.is_visible("Snail tracked!")
+}
+
+test "the next puzzle is the next that has never been solved, even if it was started over" {
+  set_time_limit(120s)
+  tab = open_puzzle("stroll-2")
+  pick_all(tab, stroll_2)
+  for button in ["Start over", "Hint"] { tab.click(button) }
+  tab.visit("/?puzzle=stroll-1")
+  tab.press("h")
+  tab.reload()
+  pick_all(tab, stroll_1)
+  expect text_of(tab, ".star") == "Star lost"
+  tab.click("Next puzzle")
+  expect text_of(tab, "h1") == "Stroll no. 3"
+}
+
+test "the next puzzle wraps round, and after a level's last solve it's the book" {
+  (first_solved, heading) = each((3, "Stroll no. 1"), (1, "The Stroll book"))
+  solved =
+    List.filled_by(999, i => "stroll-{i + 1}")[first_solved - 1..].filter(it => it != "stroll-2")
+  tab = open_puzzle("stroll-2")
+  tab.store(:local, notebook_key, `{"solved":` + json.encode(solved) + `}`)
+  pick_all(tab, stroll_2)
+  tab.click("Next puzzle")
+  expect text_of(tab, "h1") == heading
 }
 
 test "a full diary that's wrong is told so, and has a sighting marked" {

@@ -43,6 +43,24 @@ pub fn states_of(notebook: Notebook, ledger: Ledger, level: Level) -> List<State
   List.filled_by(gardens_per_level, i => state_of(notebook, ledger, level, i + 1))
 }
 
+// The next number that has never been solved, going round to 1 after the last.
+pub fn next_unsolved(states: [State], after: Number) -> Number? {
+  require states.size == gardens_per_level
+  claim (result is none) == every state in states { state.is_solved() }
+  claim if result is some(next) { not states[next - 1].is_solved() }
+
+  // It skips nothing but solved gardens.
+  claim if result is some(next) {
+    every i, state in states {
+      is_skipped = if after < next { after < i + 1 < next } else { after < i + 1 or i + 1 < next }
+      state.is_solved() or not is_skipped
+    }
+  }
+
+  if states[after..].find_where(state => not state.is_solved()) is some(i) { return after + i + 1 }
+  (try states.find_where(state => not state.is_solved())) + 1
+}
+
 pub data Counts { starred: Int, solved: Int, begun: Int, new: Int }
 
 pub fn counts_of(states: [State]) -> Counts {
