@@ -6,8 +6,14 @@ import ./notebook { Past, Save }
 
 pub type Star = to_win | lost | won
 
-// `stars` goes by a garden's slug.
-pub type Ledger { pub readonly stars: Map<Text, Star> = Map() }
+// Changes are counted and not timed, since a device's clock can be put back.
+type Turn = Int where it >= 1
+
+// The maps go by a garden's slug, and `turns` has the latest change to each.
+pub type Ledger {
+  pub readonly stars: Map<Text, Star> = Map(),
+  pub readonly turns: Map<Text, Turn> = Map(),
+}
   // Once a star is won or lost, it stays that way.
   claim every method {
     every slug, star in old @stars { star == :to_win or @stars.get(slug) == star }
@@ -32,7 +38,11 @@ pub fn Ledger.star_of(self, id: PuzzleId, past: Past) -> Star? {
   if id is :garden(_, _) { star_for(@stars.get(id.slug()), past) } else { none }
 }
 
+// It's 0 for a garden that hasn't been changed since there was a ledger.
+pub fn Ledger.turn_of(self, id: PuzzleId) -> Int { @turns.get(id.slug()) else 0 }
+
 pub fn Ledger.note_hint(edit self, id: PuzzleId) {
+  claim @turns == old @turns
   claim every past: Past { @star_of(id, past) != :to_win }
   claim every slug: Text { (@stars.get(slug) == :won) == (old @stars.get(slug) == :won) }
   claim every slug: Text {
@@ -50,6 +60,15 @@ pub fn Ledger.note_save(edit self, id: PuzzleId, save: Save) {
     slug == id.slug() or @stars.get(slug) == old @stars.get(slug)
   }
 
+  // A change puts its garden ahead of every other, and nothing else moves one.
+  spec is_change = id is :garden(_, _) and save.outcome != :unchanged
+  claim every slug: Text {
+    if is_change and slug == id.slug() { @turns.has(slug) } else { @turns.get(slug) == old @turns.get(slug) }
+  }
+
+  claim every _, turn in old @turns { turn < @turn_of(id) or not is_change }
+
   star = @star_of(id, save.past) else return
+  if save.outcome != :unchanged { @turns[id.slug()] = (@turns.values().max() else 0) + 1 }
   @stars[id.slug()] = if star == :to_win and save.outcome == :solving { :won } else { star }
 }

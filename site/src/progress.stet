@@ -8,7 +8,7 @@ import ./ledger { Ledger, Star }
 import ./notebook { Notebook }
 import ./puzzle { Puzzle }
 import ./setter { Level }
-import ./states { State }
+import ./states { Begun, State }
 
 live notebook = storage.slot("halfway-to-the-lettuce", Notebook())
 live ledger = storage.slot("halfway-to-the-lettuce-ledger", Ledger())
@@ -53,3 +53,5 @@ pub fn is_solved(lesson: Lesson) -> Bool { @notebook.value.past_of(:lesson(lesso
 pub fn states_of(level: Level) -> List<State> {
   states.states_of(@notebook.value, @ledger.value, level)
 }
+
+pub fn carry_on() -> List<Begun> { states.carry_on(@notebook.value, @ledger.value) }

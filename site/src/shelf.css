@@ -40,5 +40,7 @@ a.next { border-color: var(--primary); background: var(--primary); color: var(--
 .words { display: grid }
 .words small { color: var(--muted-foreground) }
 
+.carry-on { grid-template-columns: repeat(auto-fill, minmax(9rem, 1fr)) }
+
 .books { grid-template-columns: repeat(auto-fit, minmax(7.6rem, 1fr)) }
 .books a { gap: 0.35rem; padding-inline: 0.5rem; font-size: 0.85rem; white-space: nowrap }

@@ -15,6 +15,7 @@ table blurb(level: Level) -> Str {
 pub view Shelf() {
   live next_lesson = Lesson.all.first_where(lesson => not progress.is_solved(lesson))
 
+  <CarryOn/>
   <h2>"Learn to track it"</h2>
   <nav class="lessons" aria-label="Lessons">
     for lesson in Lesson.all {
@@ -41,6 +42,24 @@ pub view Shelf() {
       <a href={book_address(level)}><Icon name={icons.book_open}/><b>"{level.title} book"</b></a>
     }
   </nav>
+}
+
+view CarryOn() {
+  live begun = progress.carry_on()
+
+  if not @begun.is_empty() {
+    <h2>"Carry on"</h2>
+    <nav class="carry-on" aria-label="Carry on">
+      for garden in @begun key garden.id().slug() {
+        <a href="?puzzle={garden.id().slug()}">
+          <span class="words">
+            <b>{garden.id().title()}</b>
+            <small>"{garden.settled_days} of {garden.level.days()}"</small>
+          </span>
+        </a>
+      }
+    </nav>
+  }
 }
 
 // It offers the level's lowest number that hasn't been solved, or its first if they all have.

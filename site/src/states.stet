@@ -84,3 +84,45 @@ pub fn counts_of(states: [State]) -> Counts {
 
   counts
 }
+
+const most_listed = 5
+
+pub data Begun { level: Level, number: Number, settled_days: Int }
+
+pub fn Begun.id(self) -> PuzzleId { :garden(@level, @number) }
+
+spec fn is_begun(garden: Begun, notebook: Notebook, ledger: Ledger) -> Bool {
+  state_of(notebook, ledger, garden.level, garden.number) == :begun(garden.settled_days)
+}
+
+// It was changed later. Gardens with no change on record go by level, and then by number.
+spec fn comes_before(one: Begun, other: Begun, ledger: Ledger) -> Bool {
+  (turn, other_turn) = (ledger.turn_of(one.id()), ledger.turn_of(other.id()))
+  if turn != other_turn { return turn > other_turn }
+  if one.level != other.level { Int(one.level) < Int(other.level) } else { one.number < other.number }
+}
+
+// The begun gardens that the first screen lists.
+pub fn carry_on(notebook: Notebook, ledger: Ledger) -> List<Begun> {
+  claim result.size <= 5
+  claim every garden in result { is_begun(garden, notebook, ledger) }
+  claim every i in 1..result.size { comes_before(result[i - 1], result[i], ledger) }
+
+  // A begun garden is only left out for five that come before it.
+  claim every garden: Begun {
+    if is_begun(garden, notebook, ledger) and not result.has(garden) {
+      result.size == 5 and comes_before(result[4], garden, ledger)
+    }
+  }
+
+  var begun = List<Begun>()
+  for level in Level.all {
+    for i, state in states_of(notebook, ledger, level) {
+      if state is :begun(settled_days) { begun.push(Begun { level, number: i + 1, settled_days }) }
+    }
+  }
+
+  begun.sort_by(garden => (-ledger.turn_of(garden.id()), Int(garden.level), garden.number))
+  begun.truncate(most_listed)
+  begun
+}

@@ -1,0 +1,76 @@
+import test_tabs { BrowserTab, css }
+import ./helpers {
+  behind_its_back, counts_in_book, notebook_key, open_puzzle, pick_all, row, stroll_2, text_of,
+}
+
+with test_tabs
+
+fn carry_on(tab: BrowserTab) -> List<Text> {
+  tab.visit("/")
+  tab.texts(css(".carry-on a"))
+}
+
+test "Carry on has the latest change first, and neither looking nor a hint is a change" {
+  set_time_limit(120s)
+  tab = open_puzzle("lesson-1")
+  tab.click("Day 1, Lollo")
+  expect carry_on(tab).is_empty() and not tab.is_visible("Carry on")
+
+  tab.visit("/?puzzle=week-12")
+  pick_all(tab, ["Romaine", "Iceberg", "Butterhead"])
+  tab.visit("/?puzzle=stroll-2")
+  tab.right_click("Day 1, Lollo")
+  tab.visit("/?puzzle=week-12")
+  tab.press("h")
+  expect carry_on(tab) == ["Stroll no. 2 0 of 5", "Week no. 12 3 of 7"]
+    and tab.is_visible("Carry on")
+  expect counts_in_book(tab, "week") == "0 starred | 0 solved | 1 begun | 998 new"
+
+  tab.visit("/?puzzle=week-12")
+  tab.click("Day 4, Lollo")
+  expect carry_on(tab) == ["Week no. 12 4 of 7", "Stroll no. 2 0 of 5"]
+  tab.click(css(".carry-on a:first-child"))
+  tab.click("Start over")
+  expect carry_on(tab) == ["Stroll no. 2 0 of 5"]
+  expect counts_in_book(tab, "week") == "0 starred | 0 solved | 0 begun | 999 new"
+}
+
+test "Carry on stops at five, and has the changes that a tab hadn't heard of" {
+  set_time_limit(120s)
+  tab = open_puzzle("stroll-1")
+  behind_its_back(tab, "", other => {
+    for number in [9, 3, 7, 5, 8] {
+      other.visit("/?puzzle=stroll-{number}")
+      other.click("Day 1, Lollo")
+    }
+  })
+
+  tab.click("Day 1, Lollo")
+  expect carry_on(tab) == [1, 8, 5, 7, 3].map(number => "Stroll no. {number} 1 of 5")
+}
+
+// This is as the page wrote it before there were stars.
+const old_save = `{"diaries":{`
+  + `"week-12":{"entries":[{"crossed":[],"picked":"romaine"},{"crossed":["lollo"]},{"crossed":[]},{"crossed":[]},{"crossed":[]},{"crossed":[]},{"crossed":[]}]},`
+  + `"stroll-10":{"entries":[{"crossed":["lollo"]},{"crossed":[]},{"crossed":[]},{"crossed":[]},{"crossed":[]}]},`
+  + `"stroll-1":{"entries":[{"crossed":[],"picked":"butterhead"},{"crossed":[],"picked":"iceberg"},{"crossed":[],"picked":"romaine"},{"crossed":[],"picked":"iceberg"},{"crossed":[],"picked":"iceberg"}]},`
+  + `"stroll-2":{"entries":[{"crossed":["lollo"]},{"crossed":[]},{"crossed":[]},{"crossed":[]},{"crossed":[]}]}`
+  + `},"solved":["stroll-1"]}`
+
+test "a save from before there were stars opens, and its gardens come last, by level and number" {
+  set_time_limit(120s)
+  tab = open_puzzle("")
+  tab.store(:local, notebook_key, old_save)
+  expect carry_on(tab) == ["Stroll no. 2 0 of 5", "Stroll no. 10 0 of 5", "Week no. 12 1 of 7"]
+  tab.click(css(".carry-on a:last-child"))
+  expect [row(tab, 1), row(tab, 2)] == ["O...", "..x."]
+
+  tab.visit("/?puzzle=ramble-5")
+  tab.click("Day 1, Lollo")
+  tab.visit("/?puzzle=stroll-2")
+  expect row(tab, 1) == "..x."
+  pick_all(tab, stroll_2)
+  expect carry_on(tab) == ["Ramble no. 5 1 of 10", "Stroll no. 10 0 of 5", "Week no. 12 1 of 7"]
+  expect counts_in_book(tab, "stroll") == "0 starred | 2 solved | 1 begun | 996 new"
+  expect tab.is_visible("Stroll no. 1: Solved") and text_of(tab, ".toast") == ""
+}
