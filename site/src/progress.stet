@@ -1,7 +1,9 @@
 // What the browser remembers: the notebook and the ledger. Each change is made to the newest saved
 // value, and not to this tab's, which may be behind.
+import locale
 import storage
-import ./catalog { Lesson, PuzzleId }
+import time { Date }
+import ./catalog { Lesson, Number, PuzzleId }
 import ./diary { Diary }
 import ./garden { Day }
 import ./ledger { Ledger, Star }
@@ -23,6 +25,11 @@ fn check_for_damage() {
   @notebook.read_again()
   @ledger.read_again()
   @has_set_aside = @is_unreadable
+}
+
+// By the player's own calendar.
+pub fn today() -> Date {
+  locale.local_date(Clock.now()) else panic("the browser knows its own time zone")
 }
 
 pub fn diary_of(id: PuzzleId, days: Day) -> Diary { @notebook.value.diary_of(id, days) }
@@ -49,6 +56,10 @@ pub fn note_hint(id: PuzzleId, days: Day) {
 pub fn star_of(id: PuzzleId) -> Star? { @ledger.value.star_of(id, @notebook.value.past_of(id)) }
 
 pub fn is_solved(lesson: Lesson) -> Bool { @notebook.value.past_of(:lesson(lesson)) == :solved }
+
+pub fn state_of(level: Level, number: Number) -> State {
+  states.state_of(@notebook.value, @ledger.value, level, number)
+}
 
 pub fn states_of(level: Level) -> List<State> {
   states.states_of(@notebook.value, @ledger.value, level)

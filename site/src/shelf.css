@@ -1,6 +1,6 @@
 h2 { margin-block-start: 0.6rem; font-size: 1.25rem }
 
-nav { display: grid; grid-template-columns: 1fr 1fr; gap: 0.5rem }
+nav, .today { display: grid; grid-template-columns: 1fr 1fr; gap: 0.5rem }
 
 a {
   display: flex;
@@ -38,7 +38,7 @@ a.next { border-color: var(--primary); background: var(--primary); color: var(--
 .token small { color: inherit; font-size: 0.68rem; font-weight: 400 }
 
 .words { display: grid }
-.words small { color: var(--muted-foreground) }
+.words small { display: flex; gap: 0.25rem; align-items: center; color: var(--muted-foreground) }
 
 .carry-on { grid-template-columns: repeat(auto-fill, minmax(9rem, 1fr)) }
 

@@ -1,7 +1,8 @@
 // The list of puzzles on the first screen.
 import icons { Icon }
-import ./book { book_address }
+import ./book { StateIcon, book_address, state_words }
 import ./catalog { Lesson, PuzzleId }
+import ./daily { level_on, number_on }
 import ./progress
 import ./setter { Level }
 
@@ -15,6 +16,7 @@ table blurb(level: Level) -> Str {
 pub view Shelf() {
   live next_lesson = Lesson.all.first_where(lesson => not progress.is_solved(lesson))
 
+  <Today/>
   <CarryOn/>
   <h2>"Learn to track it"</h2>
   <nav class="lessons" aria-label="Lessons">
@@ -42,6 +44,33 @@ pub view Shelf() {
       <a href={book_address(level)}><Icon name={icons.book_open}/><b>"{level.title} book"</b></a>
     }
   </nav>
+}
+
+view Today() {
+  var date = progress.today()
+  live level = level_on(@date)
+  live id = PuzzleId.garden(@level, number_on(@date))
+  live state = progress.state_of(@level, number_on(@date))
+
+  // It looks on each minute, since one long sleep would miss midnight if the device slept too, or
+  // changed its zone.
+  task follow_calendar {
+    loop {
+      await sleep(1m - Duration.from_ms(Clock.now().ms().floor_mod(1m.ms())))
+      @date = progress.today()
+    }
+  }
+
+  <h2>"Today’s garden"</h2>
+  <div class="today">
+    <a href="?puzzle={@id.slug()}">
+      <span class="token days">"{@level.days()}" <small>"days"</small></span>
+      <span class="words">
+        <b>{@id.title()}</b>
+        <small><StateIcon state={@state}/>{state_words(@state, @level)}</small>
+      </span>
+    </a>
+  </div>
 }
 
 view CarryOn() {

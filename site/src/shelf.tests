@@ -1,4 +1,4 @@
-import test_tabs { BrowserTab, css }
+import test_tabs { BrowserTab, css, open_blank_tab, wait }
 import ./helpers {
   behind_its_back, counts_in_book, notebook_key, open_puzzle, pick_all, row, stroll_2, text_of,
 }
@@ -73,4 +73,37 @@ test "a save from before there were stars opens, and its gardens come last, by l
   expect carry_on(tab) == ["Ramble no. 5 1 of 10", "Stroll no. 10 0 of 5", "Week no. 12 1 of 7"]
   expect counts_in_book(tab, "stroll") == "0 starred | 2 solved | 1 begun | 996 new"
   expect tab.is_visible("Stroll no. 1: Solved") and text_of(tab, ".toast") == ""
+}
+
+// The tests' clock starts just after 09:00 UTC on Monday 1 March 2027.
+fn open_in(zone: Str) -> BrowserTab {
+  tab = open_blank_tab()
+  tab.set_reduced_motion(true)
+  tab.set_time_zone(zone)
+  tab.visit("/")
+  tab
+}
+
+test "today's garden goes by the player's own calendar, and changes at their midnight" {
+  (zone, to_midnight, before, after) = each(
+    ("Europe/London", 15h, "Stroll no. 940", "Stroll no. 939"),
+    ("Pacific/Honolulu", 1h, "Fortnight no. 941", "Stroll no. 940"),
+    ("Asia/Kathmandu", 9h + 15m, "Stroll no. 940", "Stroll no. 939"),
+  )
+  tab = open_in(zone)
+  expect text_of(tab, ".today b") == before
+  wait(to_midnight - 5s)
+  expect text_of(tab, ".today b") == before
+  wait(5s)
+  expect text_of(tab, ".today b") == after
+}
+
+test "today's garden is the ordinary one, and shows its state" {
+  tab = open_in("UTC")
+  expect text_of(tab, ".today .words") == "Stroll no. 940 New"
+  tab.click(css(".today a"))
+  expect tab.address() == "/?puzzle=stroll-940"
+  tab.click("Day 1, Lollo")
+  tab.click("All gardens")
+  expect text_of(tab, ".today .words") == "Stroll no. 940 Begun, 1 of 5"
 }

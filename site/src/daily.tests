@@ -1,0 +1,15 @@
+import ./catalog { PuzzleId }
+
+test "each date has its garden" {
+  (text, title) = each(
+    ("2026-12-31", "Week no. 1"),
+    ("2027-01-01", "Ramble no. 999"),
+    ("2027-01-02", "Ramble no. 998"),
+    ("2027-02-28", "Fortnight no. 941"),
+    ("2027-03-01", "Stroll no. 940"),
+    ("2029-09-25", "Stroll no. 1"),
+    ("2029-09-26", "Week no. 999"),
+  )
+  date = Date.parse(text) else panic("not a date")
+  expect PuzzleId.garden(level_on(date), number_on(date)).title() == title
+}
