@@ -1,4 +1,4 @@
-// Each date has a garden.
+// Each date has a garden, and dates on which that was solved make a run.
 import time { Date }
 import ./catalog { Number, gardens_per_level }
 import ./setter { Level }
@@ -26,4 +26,17 @@ pub fn number_on(date: Date) -> Number {
 pub proof fn the_number_falls_by_one_each_day(date: Date, next: Date) {
   require next.day_number() == date.day_number() + 1
   claim number_on(next) == if number_on(date) == 1 { 999 } else { number_on(date) - 1 }
+}
+
+// How many dates in a row count, ending today, or yesterday if today doesn't count yet. Each is
+// given by its day number.
+pub fn run_of(counted: Set<Int>, today: Int) -> Int {
+  spec end = if counted.has(today) { today } else { today - 1 }
+  claim result >= 0 and not counted.has(end - result)
+  claim every date in end - result + 1..=end { counted.has(date) }
+
+  last = if counted.has(today) { today } else { today - 1 }
+  var run = 0
+  while counted.has(last - run) { run += 1 }
+  run
 }

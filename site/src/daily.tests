@@ -13,3 +13,10 @@ test "each date has its garden" {
   date = Date.parse(text) else panic("not a date")
   expect PuzzleId.garden(level_on(date), number_on(date)).title() == title
 }
+
+test "a run ends today or yesterday, stops at a gap, and leaves out dates to come" {
+  counted = Set.of([12, 7, 10, 9, 13, 11])
+  expect [6, 7, 8, 9, 11, 13, 14, 15].map(today => run_of(counted, today))
+    == [0, 1, 1, 1, 3, 5, 5, 0]
+  expect run_of(Set<Int>(), 0) == 0
+}

@@ -1,7 +1,9 @@
 // What the player has earned in the gardens. It's saved apart from the notebook, because a tab that
 // still runs the page from before there were stars drops all that it doesn't know of when it saves.
 import json { Json }
+import time { Date }
 import ./catalog { PuzzleId }
+import ./daily { level_on, number_on }
 import ./notebook { Past, Save }
 
 pub type Star = to_win | lost | won
@@ -13,10 +15,15 @@ type Turn = Int where it >= 1
 pub type Ledger {
   pub readonly stars: Map<Text, Star> = Map(),
   pub readonly turns: Map<Text, Turn> = Map(),
+  pub readonly dates: Set<Int> = Set(),  // The day numbers of the dates that count toward a run.
 }
   // Once a star is won or lost, it stays that way.
   claim every method {
     every slug, star in old @stars { star == :to_win or @stars.get(slug) == star }
+  }
+  // A date counts for good.
+  claim every method {
+    every date in old @dates { @dates.has(date) }
   }
 
 pub Star is Json
@@ -42,7 +49,7 @@ pub fn Ledger.star_of(self, id: PuzzleId, past: Past) -> Star? {
 pub fn Ledger.turn_of(self, id: PuzzleId) -> Int { @turns.get(id.slug()) else 0 }
 
 pub fn Ledger.note_hint(edit self, id: PuzzleId) {
-  claim @turns == old @turns
+  claim @turns == old @turns and @dates == old @dates
   claim every past: Past { @star_of(id, past) != :to_win }
   claim every slug: Text { (@stars.get(slug) == :won) == (old @stars.get(slug) == :won) }
   claim every slug: Text {
@@ -52,7 +59,7 @@ pub fn Ledger.note_hint(edit self, id: PuzzleId) {
   if id is :garden(_, _) and @stars.get(id.slug()) != :won { @stars[id.slug()] = :lost }
 }
 
-pub fn Ledger.note_save(edit self, id: PuzzleId, save: Save) {
+pub fn Ledger.note_save(edit self, id: PuzzleId, save: Save, today: Date) {
   spec was = old @star_of(id, save.past)
   claim @star_of(id, save.past)
     == if was == :to_win and save.outcome == :solving { some(:won) } else { was }
@@ -63,12 +70,28 @@ pub fn Ledger.note_save(edit self, id: PuzzleId, save: Save) {
   // A change puts its garden ahead of every other, and nothing else moves one.
   spec is_change = id is :garden(_, _) and save.outcome != :unchanged
   claim every slug: Text {
-    if is_change and slug == id.slug() { @turns.has(slug) } else { @turns.get(slug) == old @turns.get(slug) }
+    if is_change and slug == id.slug() {
+      @turns.has(slug)
+    } else {
+      @turns.get(slug) == old @turns.get(slug)
+    }
   }
 
   claim every _, turn in old @turns { turn < @turn_of(id) or not is_change }
 
+  // Only today can come to count, and only by a change that solves today's garden.
+  spec is_todays = id == :garden(level_on(today), number_on(today))
+  claim every date: Int {
+    @dates.has(date)
+      == (old @dates.has(date)
+        or (date == today.day_number() and is_todays and save.outcome == :solving))
+  }
+
   star = @star_of(id, save.past) else return
+  if save.outcome == :solving and id == :garden(level_on(today), number_on(today)) {
+    @dates.add(today.day_number())
+  }
+
   if save.outcome != :unchanged { @turns[id.slug()] = (@turns.values().max() else 0) + 1 }
   @stars[id.slug()] = if star == :to_win and save.outcome == :solving { :won } else { star }
 }

@@ -4,6 +4,7 @@ import locale
 import storage
 import time { Date }
 import ./catalog { Lesson, Number, PuzzleId }
+import ./daily
 import ./diary { Diary }
 import ./garden { Day }
 import ./ledger { Ledger, Star }
@@ -41,8 +42,9 @@ pub fn is_passed_over(id: PuzzleId, days: Day) -> Bool {
 // `edited` is what this tab has made of the diary that it `saw`.
 pub fn save(id: PuzzleId, puzzle: Puzzle, saw: Diary, edited: Diary) {
   check_for_damage()
+  date = today()
   saved = @notebook.change(it => it.write(id, puzzle, saw, edited))
-  if id is :garden(_, _) { @ledger.change(it => it.note_save(id, saved)) }
+  if id is :garden(_, _) { @ledger.change(it => it.note_save(id, saved, date)) }
 }
 
 // The garden is given a diary too, so that its star stays lost even if the ledger is damaged.
@@ -66,3 +68,5 @@ pub fn states_of(level: Level) -> List<State> {
 }
 
 pub fn carry_on() -> List<Begun> { states.carry_on(@notebook.value, @ledger.value) }
+
+pub fn run_on(date: Date) -> Int { daily.run_of(@ledger.value.dates, date.day_number()) }

@@ -37,10 +37,12 @@ a.next { border-color: var(--primary); background: var(--primary); color: var(--
 .token.days { width: 2.8rem; height: 2.8rem; border-radius: 8px; background: #17331f; color: #ffeb8a; font-size: 1.15rem }
 .token small { color: inherit; font-size: 0.68rem; font-weight: 400 }
 
-.words { display: grid }
-.words small { display: flex; gap: 0.25rem; align-items: center; color: var(--muted-foreground) }
+.words, .state, .run { display: grid }
+.words small, .state small, .run small { color: var(--muted-foreground) }
+.state small { display: flex; gap: 0.25rem; align-items: center }
+
+.today { grid-template-columns: minmax(12.5rem, 1fr) 1fr }
+.run { align-content: center; padding-inline-start: 0.3rem; line-height: 1.25 }
 
 .carry-on { grid-template-columns: repeat(auto-fill, minmax(9rem, 1fr)) }
-
-.books { grid-template-columns: repeat(auto-fit, minmax(7.6rem, 1fr)) }
-.books a { gap: 0.35rem; padding-inline: 0.5rem; font-size: 0.85rem; white-space: nowrap }
+.books a { gap: 0.4rem }

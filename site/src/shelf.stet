@@ -65,11 +65,15 @@ view Today() {
   <div class="today">
     <a href="?puzzle={@id.slug()}">
       <span class="token days">"{@level.days()}" <small>"days"</small></span>
-      <span class="words">
+      <span class="state">
         <b>{@id.title()}</b>
         <small><StateIcon state={@state}/>{state_words(@state, @level)}</small>
       </span>
     </a>
+    <p class="run">
+      <b>"Run: {progress.run_on(@date).with_noun("day", "days")}"</b>
+      <small>"Solve each on its own day."</small>
+    </p>
   </div>
 }
 
@@ -81,7 +85,7 @@ view CarryOn() {
     <nav class="carry-on" aria-label="Carry on">
       for garden in @begun key garden.id().slug() {
         <a href="?puzzle={garden.id().slug()}">
-          <span class="words">
+          <span class="state">
             <b>{garden.id().title()}</b>
             <small>"{garden.settled_days} of {garden.level.days()}"</small>
           </span>

@@ -1,6 +1,9 @@
+import json
 import test_tabs { BrowserTab, css, open_blank_tab, wait }
+import ./catalog { PuzzleId }
 import ./helpers {
-  behind_its_back, counts_in_book, notebook_key, open_puzzle, pick_all, row, stroll_2, text_of,
+  behind_its_back, counts_in_book, notebook_key, open_puzzle, pick_all, row, stroll_1, stroll_2,
+  text_of,
 }
 
 with test_tabs
@@ -91,19 +94,102 @@ test "today's garden goes by the player's own calendar, and changes at their mid
     ("Asia/Kathmandu", 9h + 15m, "Stroll no. 940", "Stroll no. 939"),
   )
   tab = open_in(zone)
-  expect text_of(tab, ".today b") == before
+  expect text_of(tab, ".today a b") == before
   wait(to_midnight - 5s)
-  expect text_of(tab, ".today b") == before
+  expect text_of(tab, ".today a b") == before
   wait(5s)
-  expect text_of(tab, ".today b") == after
+  expect text_of(tab, ".today a b") == after
 }
 
 test "today's garden is the ordinary one, and shows its state" {
   tab = open_in("UTC")
-  expect text_of(tab, ".today .words") == "Stroll no. 940 New"
+  expect text_of(tab, ".today .state") == "Stroll no. 940 New"
   tab.click(css(".today a"))
   expect tab.address() == "/?puzzle=stroll-940"
   tab.click("Day 1, Lollo")
   tab.click("All gardens")
-  expect text_of(tab, ".today .words") == "Stroll no. 940 Begun, 1 of 5"
+  expect text_of(tab, ".today .state") == "Stroll no. 940 Begun, 1 of 5"
+}
+
+fn answer_to(slug: Str) -> List<Str> {
+  id = PuzzleId.parse(slug) else panic("no such puzzle")
+  id.puzzle().answer.map(lettuce => lettuce.title)
+}
+
+fn solve(tab: BrowserTab, slug: Str) {
+  tab.visit("/?puzzle={slug}")
+  pick_all(tab, answer_to(slug))
+  expect text_of(tab, ".tally") == "Solved"
+}
+
+fn run(tab: BrowserTab) -> Text {
+  tab.visit("/")
+  text_of(tab, ".run b")
+}
+
+test "the run counts the dates in a row whose gardens were solved on the day" {
+  set_time_limit(180s)
+  tab = open_in("UTC")
+  expect run(tab) == "Run: 0 days"
+  solve(tab, "stroll-940")
+  expect run(tab) == "Run: 1 day" and text_of(tab, ".today a small:has(svg)") == "Starred"
+  wait(24h)
+  expect text_of(tab, ".run b") == "Run: 1 day"
+  solve(tab, "stroll-939")
+  expect run(tab) == "Run: 2 days"
+  wait(48h)
+  expect text_of(tab, ".run b") == "Run: 0 days"
+  solve(tab, "week-938")
+  expect run(tab) == "Run: 0 days"
+  solve(tab, "week-937")
+  expect run(tab) == "Run: 1 day"
+}
+
+test "a garden that was solved early counts once it's solved again, with or without hints" {
+  set_time_limit(120s)
+  tab = open_in("Pacific/Honolulu")
+  solve(tab, "stroll-940")
+  wait(1h)
+  tab.right_click(
+    "Day 1, {if answer_to("stroll-940")[0] == "Lollo" { "Romaine" } else { "Lollo" }}"
+  )
+  expect text_of(tab, ".tally") == "Solved" and run(tab) == "Run: 0 days"
+
+  tab.click(css(".today a"))
+  for button in ["Start over", "Hint", "Undo", "Start over"] { tab.click(button) }
+  expect run(tab) == "Run: 1 day"
+}
+
+test "a garden that's left open over midnight counts for the date of its last change" {
+  set_time_limit(120s)
+  (slug, expected) = each(("stroll-940", "Run: 0 days"), ("stroll-939", "Run: 1 day"))
+  (tab, answer) = (open_puzzle(slug), answer_to(slug))
+  pick_all(tab, answer[..4])
+  wait(15h)
+  tab.click("Day 5, {answer[4]}")
+  expect run(tab) == expected
+}
+
+// What the page from before there were stars keeps of the saved text.
+data OldProgress is json.Json { diaries: Map<Text, json.RawJson>, solved: Set<Text> }
+
+test "no tab takes away a solve, a star, a date or a hint, even one that runs the old page" {
+  set_time_limit(120s)
+  tab = open_puzzle("week-1")
+  behind_its_back(tab, "stroll-1", other => {
+    other.press("h")
+    solve(other, "stroll-940")
+  })
+
+  if each(true, false) {
+    tab.click("Day 1, Lollo")
+  } else {
+    kept = json.decode<OldProgress>(tab.stored(:local, notebook_key) else "")
+    tab.store(:local, notebook_key, json.encode(kept))
+  }
+
+  tab.visit("/?puzzle=stroll-1")
+  pick_all(tab, stroll_1)
+  expect run(tab) == "Run: 1 day"
+  expect counts_in_book(tab, "stroll") == "1 starred | 1 solved | 0 begun | 997 new"
 }

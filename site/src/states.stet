@@ -99,7 +99,11 @@ spec fn is_begun(garden: Begun, notebook: Notebook, ledger: Ledger) -> Bool {
 spec fn comes_before(one: Begun, other: Begun, ledger: Ledger) -> Bool {
   (turn, other_turn) = (ledger.turn_of(one.id()), ledger.turn_of(other.id()))
   if turn != other_turn { return turn > other_turn }
-  if one.level != other.level { Int(one.level) < Int(other.level) } else { one.number < other.number }
+  if one.level != other.level {
+    Int(one.level) < Int(other.level)
+  } else {
+    one.number < other.number
+  }
 }
 
 // The begun gardens that the first screen lists.
