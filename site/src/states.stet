@@ -106,6 +106,31 @@ spec fn comes_before(one: Begun, other: Begun, ledger: Ledger) -> Bool {
   }
 }
 
+fn all_begun(notebook: Notebook, ledger: Ledger) -> List<Begun> {
+  claim every garden: Begun { result.has(garden) == is_begun(garden, notebook, ledger) }
+  claim result.all_distinct(garden => garden)
+
+  var begun = List<Begun>()
+  for rank, level in Level.all {
+    invariant begun.all_distinct(garden => garden)
+    invariant every garden: Begun {
+      begun.has(garden) == (Int(garden.level) < rank and is_begun(garden, notebook, ledger))
+    }
+
+    for i, state in states_of(notebook, ledger, level) {
+      invariant begun.all_distinct(garden => garden)
+      invariant every garden: Begun {
+        is_passed = Int(garden.level) < rank or (garden.level == level and garden.number <= i)
+        begun.has(garden) == (is_passed and is_begun(garden, notebook, ledger))
+      }
+
+      if state is :begun(settled_days) { begun.push(Begun { level, number: i + 1, settled_days }) }
+    }
+  }
+
+  begun
+}
+
 // The begun gardens that the first screen lists.
 pub fn carry_on(notebook: Notebook, ledger: Ledger) -> List<Begun> {
   claim result.size <= 5
@@ -119,13 +144,7 @@ pub fn carry_on(notebook: Notebook, ledger: Ledger) -> List<Begun> {
     }
   }
 
-  var begun = List<Begun>()
-  for level in Level.all {
-    for i, state in states_of(notebook, ledger, level) {
-      if state is :begun(settled_days) { begun.push(Begun { level, number: i + 1, settled_days }) }
-    }
-  }
-
+  var begun = all_begun(notebook, ledger)
   begun.sort_by(garden => (-ledger.turn_of(garden.id()), Int(garden.level), garden.number))
   begun.truncate(most_listed)
   begun
