@@ -7,12 +7,16 @@ import widgets/tooltips
 import ./book { Book }
 import ./catalog { PuzzleId }
 import ./home { Home }
+import ./judge
 import ./paint/lettering { CanvasLettering, Lettering }
 import ./play { Play }
 import ./progress
 import ./setter { Level }
 
 with Lettering = CanvasLettering {}
+
+// No hint is worked out for a player until it has been noted against their star.
+claim before judge.hint(_, _) { progress.note_hint returned _ }
 
 live slug = router.query("puzzle") else ""
 live book = router.query("book")

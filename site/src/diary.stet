@@ -138,6 +138,10 @@ pub fn Diary.place_on(self, day: Day) -> Point? {
   resting_place(settled, day)
 }
 
-pub fn Diary.has_a_mark(self) -> Bool { @entries.any(entry => entry != Entry {}) }
+pub fn Diary.has_a_mark(self) -> Bool {
+  claim result == any entry in @entries { entry.picked is not none or not entry.crossed.is_empty() }
+
+  @entries.any(entry => entry != Entry {})
+}
 
 pub fn Diary.settled_days(self) -> Int { @entries.count(entry => entry.settled() is not none) }

@@ -31,8 +31,7 @@ pub Ledger is Json
 
 pub fn Ledger.new() -> Ledger { Ledger {} }
 
-// If a garden was played or solved and the ledger wasn't told, there's no knowing what hints it
-// had.
+// If a garden was played or solved without the ledger, there's no knowing what hints it had.
 table star_for(recorded: Star?, past: Past) -> Star {
   some(:won)    | _                    => :won
   some(:to_win) | :unplayed or :played => :to_win
@@ -50,7 +49,7 @@ pub fn Ledger.turn_of(self, id: PuzzleId) -> Int { @turns.get(id.slug()) else 0 
 
 pub fn Ledger.note_hint(edit self, id: PuzzleId) {
   claim @turns == old @turns and @dates == old @dates
-  claim every past: Past { @star_of(id, past) != :to_win }
+  claim if id is :garden(_, _) { @stars.get(id.slug()) is some(:lost | :won) }
   claim every slug: Text { (@stars.get(slug) == :won) == (old @stars.get(slug) == :won) }
   claim every slug: Text {
     slug == id.slug() or @stars.get(slug) == old @stars.get(slug)
@@ -66,6 +65,13 @@ pub fn Ledger.note_save(edit self, id: PuzzleId, save: Save, today: Date) {
   claim every slug: Text {
     slug == id.slug() or @stars.get(slug) == old @stars.get(slug)
   }
+
+  // A star comes just with a garden's first solve, and never after a hint or with an older diary.
+  spec recorded = old @stars.get(id.slug())
+  spec is_unaided = recorded == :to_win or (recorded is none and save.past == :unplayed)
+  spec is_first_solve = save.outcome == :solving and save.past != :solved
+  claim (@stars.get(id.slug()) == :won)
+    == (recorded == :won or (id is :garden(_, _) and is_first_solve and is_unaided))
 
   // A change puts its garden ahead of every other, and nothing else moves one.
   spec is_change = id is :garden(_, _) and save.outcome != :unchanged

@@ -31,6 +31,10 @@ pub fn Notebook.new() -> Notebook { Notebook {} }
 
 // A saved diary with the wrong number of days can't be this puzzle's, so it's passed over.
 pub fn Notebook.diary_of(self, id: PuzzleId, days: Day) -> Diary {
+  spec saved = @diaries.get(id.slug())
+  claim result.entries.size == days
+  claim if saved?.entries.size == days { result == saved } else { not result.has_a_mark() }
+
   if @diaries.get(id.slug()) is some(diary) and diary.entries.size == days { return diary }
   Diary.blank(days)
 }

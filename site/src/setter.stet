@@ -16,7 +16,12 @@ pub table Level | title: Str  | gaps: List<Int>    | deepest: Day | shapes: List
   fortnight     | "Fortnight" | [2, 2, 2, 2, 3, 3] | 4            | [:stripe, :bed, :band] | 1000
 }
 
-pub fn Level.days(self) -> Day { @gaps.sum() }
+pub fn Level.days(self) -> Day {
+  claim never panics
+  claim terminates
+
+  @gaps.sum()
+}
 
 // The same level and number always give the same puzzle.
 pub fn set_puzzle(level: Level, number: Int) -> Puzzle {

@@ -21,6 +21,8 @@ pub fn state_of(notebook: Notebook, ledger: Ledger, level: Level, number: Number
     == (not result.is_solved()
       and any entry in entries { entry.picked is not none or not entry.crossed.is_empty() })
   claim if result is :begun(days) { days == entries.count(entry => entry.settled() is not none) }
+  claim never panics
+  claim terminates
 
   id = PuzzleId.garden(level, number)
   past = notebook.past_of(id)
