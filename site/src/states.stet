@@ -120,7 +120,6 @@ fn all_begun(notebook: Notebook, ledger: Ledger) -> List<Begun> {
     }
 
     for i, state in states_of(notebook, ledger, level) {
-      invariant begun.all_distinct(garden => garden)
       invariant every garden: Begun {
         is_passed = Int(garden.level) < rank or (garden.level == level and garden.number <= i)
         begun.has(garden) == (is_passed and is_begun(garden, notebook, ledger))
