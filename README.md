@@ -12,6 +12,16 @@ It's written in Stet, whose pages are experimental. It has only been tried in Ch
     stet prove
     stet release        # writes site/dist, to be served at the top of a site
 
+## Questions for the owner
+
+- **Should a hint be withheld when it can't be recorded?** It's given, with the notice that changes
+  couldn't be saved, and it's recorded with the next save that works. If the page is reloaded before
+  then, the hint is forgotten, and the star can still be won. Withholding it would leave a browser that
+  has no storage with no hints.
+- **Does a hint from the old page matter?** A tab that has been open since before there were stars
+  records no hints. A garden that it begins or solves gets no star, but one where it only hints, or adds
+  to a diary that the new page began, still can.
+
 ## How to play
 
 The quarter that the snail rests in is that day's lettuce. The quarter within that is the day
@@ -67,6 +77,10 @@ These must always hold:
 - **The diaries are saved as one value.** If that's damaged, they all show as blank, the player is told,
   and the next save sets the old text aside. A browser that's killed can lose its last minute.
 
+Stars, hints, counted dates and the order of changes are a second value, the *ledger*, so that a tab
+which still runs the old page can't drop them. Damage to it is reported in the same way. The diaries
+and solves then stay, but the stars and the run go, and no garden that had a diary or a hint can earn one.
+
 ## The rules that it keeps
 
 These are **proved**, for every input. A *filled square* is one of a sighting's smallest quarters that
@@ -96,10 +110,22 @@ the sighting covers some of, and whose days the diary still allows.
 | Until then, it has a red mark just when it has no filled square. It has a tick just when its own days are settled, each day before has a lettuce left, and the snail would be in it whichever of those it chose. | `standing` |
 | So a tick is true of every trail that the diary allows. A band's may have to wait, since earlier days decide which side of its edge the snail is on. | `standing` |
 | A diary with no mistake has no red mark, and a full one that's wrong has at least one. Every sighting has a tick just when the puzzle is solved. | `standing`, `a_full_wrong_diary_clashes`, `all_ticks_mean_solved` |
+| It gives the snail's place on a day just when every day up to that one is settled, and that's where those lettuces lead. | `Diary.place_on` |
 | There's a hint just when the diary isn't solved. It reports a mistake just when there is one, and names the first wrong day. | `hint` |
 | Any other hint rules out at least one lettuce: just those of its day that are still open, and have no filled square in the sighting that it names. It never rules out a true one. | `hint` |
 | Following the hints solves any diary, right or wrong, in at most four hints for each day. | `each_hint_brings_the_end_closer` |
 | Merging a tab's change into the saved diary keeps each day that another tab has changed unseen. Every other day is as this tab has it. | `Diary.with_edits` |
+
+| Progress | Where |
+|-|-|
+| A save gives a garden a star just when it solves it for the first time, with no hint on record and no diary from before the ledger. It changes no other garden's star. | `Notebook.write`, `Ledger.note_save` |
+| The page works out no hint without first calling the function that notes it. Noting one loses a star that's still to win, and neither gives a star nor takes one that's won. | app.stet, `Ledger.note_hint` |
+| No change to the notebook or the ledger takes away a solve, a star, a counted date or a lost star's record, whatever the tab had seen. | `Notebook`, `Ledger` |
+| A garden is starred, solved, begun or new as defined above, and a book's counts have each garden once. | `state_of`, `counts_of` |
+| Carry on has the five begun gardens that come first, or all if there are fewer, in order. A save that changes a diary puts its garden first, and no other save or hint moves one. | `carry_on`, `Ledger.note_save` |
+| The next garden has never been solved, and only solved ones are skipped. There's none just when all are solved. | `next_unsolved` |
+| Each date has the level and the number that are given above. | `level_on`, `number_on` |
+| A date comes to count just when a save that's given that date solves its garden. The run is the dates in a row up to today, or up to yesterday. | `Ledger.note_save`, `run_of` |
 
 **Where the proofs stop.**
 
@@ -107,8 +133,12 @@ the sighting covers some of, and whose days the diary still allows.
   that anything which passes keeps them. The setter would panic rather than offer a bad puzzle.
 - They end at the values that the views and the canvas are given. None covers what's drawn, what a
   click does, or which numbers go into a caption.
+- The rules on progress are about the values that they're given. Storing those, and starting each
+  change from the newest that's stored, are only tested. A browser has no lock on its storage, so if two
+  tabs save within a few milliseconds, one change may be lost.
 - They're about calls that return, so they leave out a panic, or running out of stack or memory.
-  `stet prove` assumes nothing of this project's own code.
+  `stet prove` assumes nothing of this project's own code. The claim in app.stet rests on Stet's
+  experimental model of a page.
 
 These are **only tested**.
 
@@ -118,11 +148,16 @@ These are **only tested**.
   Someone who tries whole trails may not: Week no. 7 has a single answer without Robin's.
 - The page: captions, marking, Undo, zooming, pointing, keys, saving, two tabs and the replay. That
   includes each change to a diary being merged as above.
+- That each save and hint reaches the ledger, with the right garden and the player's own date. Page
+  tests cover tabs that are behind, old saves, damage and midnight in three zones, and a model of two
+  tabs checks the notebook and the ledger together.
+- The book, its box and its pages, and the first screen's lists. With all 3,996 gardens begun, a book
+  and the first screen each opened in under 0.15 s when timed by hand.
 - The layout, from a phone of 340 by 640 or 667 by 375 up to a laptop, with a hint showing and at each
   depth of zoom. A smaller screen may have to be scrolled sideways.
 - The canvas, on a few scenes. The tests read back its colors, and the words that it's told to write
-  and where: day labels, stops, rulers and lettuces' names. The shapes of the letters have only been
-  looked at.
+  and where: day labels, stops, rulers and lettuces' names. They also find the snail. The shapes of the
+  letters have only been looked at.
 
 ## The code
 
@@ -131,18 +166,20 @@ It's all in site/src.
 | Part | Files |
 |-|-|
 | Rules, with no vars or views | garden, quarters, sighting, deduce, certainty, puzzle, diary, judge |
+| Rules of progress | notebook, ledger, states, daily |
 | Setting puzzles | witness, setter, catalog |
 | What a sighting shows and says | tiling, wording |
 | State | game, viewer, progress |
-| Views | app, home, shelf, play, scope, replay, grid, chip, coach, commands, stage |
+| Views | app, home, shelf, book, play, scope, replay, grid, chip, coach, star, commands, stage |
 | Drawing on the canvas | paint/ |
 
 A change to the setter changes which puzzle each number gives, and saved diaries would no longer
 match theirs. test/gardens.stet pins all 3,996 gardens for that reason.
 
-The page uses Stet's look, icons, dialog, toasts, tooltips, shortcuts and extra/undo. It leaves these:
+The page uses Stet's look, icons, dialog, toasts, tooltips, shortcuts, extra/undo and
+extra/data_table's pagination. It leaves these:
 
-- **extra/data_table**, apart from its arrow keys in `cells`. The diary is a board of buttons in a
-  fixed order, with nothing to sort, filter or page.
+- **extra/data_table**'s table, apart from its arrow keys in `cells`. The diary is a board of buttons in
+  a fixed order, with nothing to sort, filter or page. A book is a block of links, with no columns.
 - **extra/zoomable** and **extra/gestures**. They zoom freely, but here a zoom is a choice of
   quarters, which stands for a run of days and can be written into the diary.
