@@ -14,13 +14,11 @@ It's written in Stet, whose pages are experimental. It has only been tried in Ch
 
 ## Questions for the owner
 
-- **Should a hint be withheld when it can't be recorded?** It's given, with the notice that changes
-  couldn't be saved, and it's recorded with the next save that works. If the page is reloaded before
-  then, the hint is forgotten, and the star can still be won. Withholding it would leave a browser that
-  has no storage with no hints.
-- **Does a hint from the old page matter?** A tab that has been open since before there were stars
-  records no hints. A garden that it begins or solves gets no star, but one where it only hints, or adds
-  to a diary that the new page began, still can.
+- **Should forgetting a garden bring back a star that's lost?** It doesn't. The ticket says "as if I had
+  never opened it", but a star needs a garden with no hint ever asked for, and no tab may take away the
+  record of a hint. Those rules outrank it, or a player could take every hint, forget, and copy in the
+  answer. A diary from before there were stars may have had hints, so its star stays lost too. The
+  question that Forget asks says so.
 
 ## How to play
 
@@ -32,7 +30,8 @@ before's, and so on down. The first screen lets you lead the snail and watch thi
 - Point at a cell of the diary, or move to it with the keys, to outline its quarters.
 - Pick lettuces or cross them out. What you rule out turns to soil in the other sightings.
 - Once every day up to a sighting's is settled, the snail is drawn where your diary puts it, with the
-  fractions.
+  fractions. If it misses a band, the caption gives its own measure, as in "east − north is −7/80, not
+  0 to 1/4".
 - **Hint** says where to look, and then what's there. It points out a mistake first, if there is one.
 - Solve it, and the snail crawls its trail again. `?` lists the keys.
 
@@ -52,6 +51,10 @@ Lessons have no book, star or listing.
   whose diary was saved before there were stars can't earn one, even if that diary is blank.
 - **Carry on** lists up to five begun gardens, with the latest changed first. Looking, or asking for a
   hint, isn't changing. Those untouched since before there were stars come last, by level and number.
+- **Forget,** beside each of those, asks first, and then blanks the garden's diary, so that it's new
+  again. Its star is still to win, unless it was lost. Other tabs follow, and have nothing to undo or
+  redo there. The focus goes to the garden that takes its place, or else to the last one, or else to
+  today's. A garden that another tab has solved meanwhile is kept, and the player is told.
 - **Next puzzle** goes to the level's next number that has never been solved, wrapping after 999, or to
   its book if there's none. The lessons lead to each other, and then to Stroll no. 1.
 - **Today's garden** goes by the player's own calendar. Monday and Tuesday are Strolls, Wednesday and
@@ -66,6 +69,8 @@ These must always hold:
 - A garden has a star only if it was first solved with no hint ever asked for in it.
 - No tab, however far behind, takes away a solve, a star, a counted date or the record of a hint.
 - Every address gives the same puzzle as it always has, and every diary and solve that was saved opens.
+- Forgetting a garden changes no other garden.
+- A forgotten garden's marks don't come back by themselves, after a reload or from another tab.
 
 ## What the owner has settled
 
@@ -76,6 +81,10 @@ These must always hold:
 - **Start over doesn't ask first,** and Undo only lasts until the puzzle is left or reloaded.
 - **The diaries are saved as one value.** If that's damaged, they all show as blank, the player is told,
   and the next save sets the old text aside. A browser that's killed can lose its last minute.
+- **A hint is given even when it can't be recorded,** with the notice that changes couldn't be saved. It's
+  recorded with the next save that works. If the page is reloaded before then, the star can still be won.
+- **A tab that has been open since before there were stars records no hints.** A garden that it begins or
+  solves gets no star, but one where it only hints, or adds to a diary that a newer page began, still can.
 
 Stars, hints, counted dates and the order of changes are a second value, the *ledger*, so that a tab
 which still runs the old page can't drop them. Damage to it is reported in the same way. The diaries
