@@ -11,6 +11,7 @@ type Step =
   | cross(tab: Index, garden: Index)
   | start_over(tab: Index, garden: Index)
   | hint(garden: Index)
+  | forget(garden: Index)
   | reload(tab: Index)
   | midnight
 
@@ -49,6 +50,14 @@ test "stars, states, dates and Carry on agree with the story of two tabs" (
         ledger.note_hint(ids[garden])
         notebook.open(ids[garden], 5)
         stories[garden].is_hinted = true
+      }
+      :forget(garden) => {
+        (id, other) = (ids[garden], ids[1 - garden])
+        (before, beside) = (notebook.diary_of(id, 5), notebook.diary_of(other, 5))
+        is_solved = stories[garden].is_solved
+        expect notebook.forget(id) == not is_solved
+        expect notebook.diary_of(id, 5) == if is_solved { before } else { blank }
+        expect notebook.diary_of(other, 5) == beside
       }
       :fill_in(tab, garden) | :cross(tab, garden) | :start_over(tab, garden) => {
         (id, today) = (ids[garden], march_1.plus_days(day) else panic("too late"))

@@ -1,7 +1,7 @@
 // Each puzzle's diary, and which puzzles have been solved.
 import json { Json }
 import ./catalog { PuzzleId }
-import ./diary { Diary }
+import ./diary { Diary, Entry }
 import ./garden { Day }
 import ./judge { is_finished }
 import ./puzzle { Puzzle }
@@ -53,6 +53,23 @@ pub fn Notebook.open(edit self, id: PuzzleId, days: Day) {
   claim every slug, diary in old @diaries { @diaries.get(slug) == diary }
 
   if not @diaries.has(id.slug()) { @diaries[id.slug()] = Diary.blank(days) }
+}
+
+// Rubs out every mark, whichever tab made it. The blank diary stays, since without one a garden that
+// was played before there were stars would pass for unplayed. A puzzle that's solved is left alone,
+// and gives false.
+pub fn Notebook.forget(edit self, id: PuzzleId) -> Bool {
+  claim result == not old @solved.has(id.slug())
+  claim result or identical(self, old self)
+  claim if result and @diaries.get(id.slug()) is some(diary) { not diary.has_a_mark() }
+  claim @past_of(id) == old @past_of(id) and @solved == old @solved
+  claim every slug: Text {
+    slug == id.slug() or @diaries.get(slug) == old @diaries.get(slug)
+  }
+
+  if @solved.has(id.slug()) { return false }
+  if edit @diaries.get(id.slug()) is some(diary) { diary.entries.fill(Entry {}) }
+  true
 }
 
 // `edited` is what a tab has made of the diary that it `saw`.
