@@ -2,6 +2,7 @@
 // page needs nothing from its host but to serve files.
 import browser
 import router
+import widgets/dialog
 import widgets/toasts
 import widgets/tooltips
 import ./book { Book }
@@ -17,6 +18,9 @@ with Lettering = CanvasLettering {}
 
 // No hint is worked out for a player until it has been noted against their star.
 claim before judge.hint(_, _) { progress.note_hint returned _ }
+
+// No garden is forgotten until the player has said yes.
+claim before progress.forget(_) { dialog.confirm returned true }
 
 live slug = router.query("puzzle") else ""
 live book = router.query("book")
@@ -51,6 +55,7 @@ view Page() {
     <Home/>
   }
 
+  <dialog.ConfirmDialog/>
   <toasts.ToastList/>
   <tooltips.Tooltips/>
 }

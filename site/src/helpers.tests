@@ -31,6 +31,8 @@ pub fn row(tab: BrowserTab, day: Int) -> Text {
   marks
 }
 
+pub fn diary(tab: BrowserTab, days: Size) -> List<Text> { List.filled_by(days, i => row(tab, i + 1)) }
+
 pub fn text_of(tab: BrowserTab, selector: Str) -> Text { tab.texts(css(selector)).join(" | ") }
 
 // The canvas's color at these shares of the way east and north across the plot.

@@ -55,6 +55,13 @@ pub fn note_hint(id: PuzzleId, days: Day) {
   @notebook.change(it => it.open(id, days))
 }
 
+// It's false if another tab has solved the garden, which is then kept. The ledger is left as it is,
+// so a star that's lost stays lost.
+pub fn forget(id: PuzzleId) -> Bool {
+  check_for_damage()
+  @notebook.change(it => it.forget(id))
+}
+
 pub fn star_of(id: PuzzleId) -> Star? { @ledger.value.star_of(id, @notebook.value.past_of(id)) }
 
 pub fn is_solved(lesson: Lesson) -> Bool { @notebook.value.past_of(:lesson(lesson)) == :solved }

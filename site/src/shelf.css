@@ -2,7 +2,7 @@ h2 { margin-block-start: 0.6rem; font-size: 1.25rem }
 
 nav, .today { display: grid; grid-template-columns: 1fr 1fr; gap: 0.5rem }
 
-a {
+a, .carry-on div {
   display: flex;
   gap: 0.65rem;
   align-items: center;
@@ -16,7 +16,7 @@ a {
   transition: border-color 0.15s, translate 0.15s;
 }
 
-a:hover { border-color: var(--primary); translate: 0 -1px }
+a:hover, .carry-on div:has(a:hover) { border-color: var(--primary); translate: 0 -1px }
 a.next { border-color: var(--primary); background: var(--primary); color: var(--primary-foreground) }
 
 .token {
@@ -44,5 +44,10 @@ a.next { border-color: var(--primary); background: var(--primary); color: var(--
 .today { grid-template-columns: minmax(12.5rem, 1fr) 1fr }
 .run { align-content: center; padding-inline-start: 0.3rem; line-height: 1.25 }
 
-.carry-on { grid-template-columns: repeat(auto-fill, minmax(9rem, 1fr)) }
+.carry-on { grid-template-columns: repeat(auto-fill, minmax(14rem, 1fr)) }
+
+/* A button can't be inside a link, so here the card is drawn round the two. */
+.carry-on div { gap: 0.25rem; padding: 0; padding-inline-end: 0.5rem }
+.carry-on a { flex: 1; border: none; background: none; translate: none }
+
 .books a { gap: 0.4rem }

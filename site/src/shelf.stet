@@ -1,5 +1,7 @@
 // The list of puzzles on the first screen.
 import icons { Icon }
+import widgets/dialog
+import widgets/toasts
 import ./book { StateIcon, book_address, state_words }
 import ./catalog { Lesson, PuzzleId }
 import ./daily { level_on, number_on }
@@ -63,7 +65,7 @@ view Today() {
 
   <h2>"Today’s garden"</h2>
   <div class="today">
-    <a href="?puzzle={@id.slug()}">
+    <a id="todays-garden" href="?puzzle={@id.slug()}">
       <span class="token days">"{@level.days()}" <small>"days"</small></span>
       <span class="state">
         <b>{@id.title()}</b>
@@ -80,16 +82,55 @@ view Today() {
 view CarryOn() {
   live begun = progress.carry_on()
 
+  action ask_to_forget(id: PuzzleId) {
+    skip if running
+
+    is_sure = await dialog.confirm(
+      "Forget {id.title()}?",
+      detail: if progress.star_of(id) == :lost {
+        "Its diary will be wiped, and its star stays lost."
+      } else {
+        "Its diary will be wiped."
+      },
+      accept: "Forget",
+      is_destructive: true,
+    )
+
+    // Another tab may have moved the garden meanwhile, or taken it off the list.
+    position = @begun.find_where(garden => garden.id() == id) else 0
+    if is_sure and not progress.forget(id) {
+      toasts.show("{id.title()} has been solved in another tab, so it was kept.")
+    }
+
+    if not @begun.any(garden => garden.id() == id) { focus_near(position) }
+  }
+
+  fn focus_near(position: Size) {
+    nearest = @begun.get(min(position, @begun.size - 1)) else return Window.focus("todays-garden")
+    Window.focus("forget-{nearest.id().slug()}")
+  }
+
   if not @begun.is_empty() {
     <h2>"Carry on"</h2>
     <nav class="carry-on" aria-label="Carry on">
       for garden in @begun key garden.id().slug() {
-        <a href="?puzzle={garden.id().slug()}">
-          <span class="state">
-            <b>{garden.id().title()}</b>
-            <small>"{garden.settled_days} of {garden.level.days()}"</small>
-          </span>
-        </a>
+        id = garden.id()
+        <div>
+          <a href="?puzzle={id.slug()}">
+            <span class="state">
+              <b>{id.title()}</b>
+              <small>"{garden.settled_days} of {garden.level.days()}"</small>
+            </span>
+          </a>
+          <button
+            id="forget-{id.slug()}"
+            class="small"
+            aria-label="Forget {id.title()}"
+            on.click={ask_to_forget(id)}
+          >
+            "Forget"
+          </button>
+        </div>
       }
     </nav>
   }

@@ -2,8 +2,8 @@ import json
 import test_tabs { BrowserTab, css, open_blank_tab, wait }
 import ./catalog { PuzzleId }
 import ./helpers {
-  behind_its_back, counts_in_book, notebook_key, open_puzzle, pick_all, row, stroll_1, stroll_2,
-  text_of,
+  behind_its_back, counts_in_book, diary, ledger_key, notebook_key, open_puzzle, pick_all, row,
+  stroll_1, stroll_2, text_of,
 }
 
 with test_tabs
@@ -32,7 +32,7 @@ test "Carry on has the latest change first, and neither looking nor a hint is a 
   tab.visit("/?puzzle=week-12")
   tab.click("Day 4, Lollo")
   expect carry_on(tab) == ["Week no. 12 4 of 7", "Stroll no. 2 0 of 5"]
-  tab.click(css(".carry-on a:first-child"))
+  tab.click(css(".carry-on > :first-child a"))
   tab.click("Start over")
   expect carry_on(tab) == ["Stroll no. 2 0 of 5"]
   expect counts_in_book(tab, "week") == "0 starred | 0 solved | 0 begun | 999 new"
@@ -65,7 +65,7 @@ test "a save from before there were stars opens, and its gardens come last, by l
   tab = open_puzzle("")
   tab.store(:local, notebook_key, old_save)
   expect carry_on(tab) == ["Stroll no. 2 0 of 5", "Stroll no. 10 0 of 5", "Week no. 12 1 of 7"]
-  tab.click(css(".carry-on a:last-child"))
+  tab.click(css(".carry-on > :last-child a"))
   expect [row(tab, 1), row(tab, 2)] == ["O...", "..x."]
 
   tab.visit("/?puzzle=ramble-5")
@@ -192,4 +192,176 @@ test "no tab takes away a solve, a star, a date or a hint, even one that runs th
   pick_all(tab, stroll_1)
   expect run(tab) == "Run: 1 day"
   expect counts_in_book(tab, "stroll") == "1 starred | 1 solved | 0 begun | 997 new"
+}
+
+// These read and use the first screen as it stands, without loading it again.
+fn listed(tab: BrowserTab) -> List<Text> { tab.texts(css(".carry-on a")) }
+
+fn forget(tab: BrowserTab, title: Str) {
+  tab.click("Forget {title}")
+  tab.click(css("dialog button", text: "Forget"))
+}
+
+fn begin_strolls(tab: BrowserTab, numbers: [Int]) {
+  for number in numbers {
+    tab.visit("/?puzzle=stroll-{number}")
+    tab.click("Day 1, Lollo")
+  }
+
+  tab.click("All gardens")
+}
+
+fn strolls(numbers: [Int]) -> List<Text> { numbers.map(number => "Stroll no. {number} 1 of 5") }
+
+test "Forget asks first, and then wipes that garden and no other" {
+  set_time_limit(120s)
+  tab = open_puzzle("week-12")
+  pick_all(tab, ["Romaine", "Iceberg", "Butterhead"])
+  tab.visit("/?puzzle=stroll-2")
+  tab.right_click("Day 1, Lollo")
+  tab.click("All gardens")
+  saved = [notebook_key, ledger_key].map(key => tab.stored(:local, key))
+
+  for is_by_key in [false, true] {
+    tab.click("Forget Week no. 12")
+    expect tab.is_visible("Forget Week no. 12?") and tab.is_visible("Its diary will be wiped.")
+    expect tab.texts(css("dialog button")) == ["Cancel", "Forget"]
+    if is_by_key { tab.press("escape") } else { tab.click("Cancel") }
+    expect listed(tab) == ["Stroll no. 2 0 of 5", "Week no. 12 3 of 7"]
+    expect [notebook_key, ledger_key].map(key => tab.stored(:local, key)) == saved
+    expect tab.is_focused("Forget Week no. 12")
+  }
+
+  forget(tab, "Week no. 12")
+  expect listed(tab) == ["Stroll no. 2 0 of 5"] and tab.address() == "/"
+  expect tab.is_focused("Forget Stroll no. 2")
+  tab.reload()
+  expect listed(tab) == ["Stroll no. 2 0 of 5"]
+  expect counts_in_book(tab, "week") == "0 starred | 0 solved | 0 begun | 999 new"
+  tab.visit("/?puzzle=week-12")
+  expect diary(tab, 7) == ["...."; 7]
+  tab.visit("/?puzzle=stroll-2")
+  expect row(tab, 1) == "..x."
+}
+
+test "the keys alone forget a garden, and the next begun one takes the last place" {
+  set_time_limit(120s)
+  tab = open_puzzle("")
+  begin_strolls(tab, [1, 2, 3, 4, 5, 6])
+  expect listed(tab) == strolls([6, 5, 4, 3, 2])
+  tab.focus(css(".today a"))
+  for _ in 0..6 { tab.press("tab") }
+  expect tab.is_focused("Forget Stroll no. 4")
+  for key in ["enter", "tab", "enter"] { tab.press(key) }
+  expect listed(tab) == strolls([6, 5, 3, 2, 1]) and tab.is_focused("Forget Stroll no. 3")
+
+  tab.visit("/?puzzle=stroll-4")
+  tab.click("Day 2, Romaine")
+  expect carry_on(tab) == strolls([4, 6, 5, 3, 2])
+}
+
+test "Carry on goes with its last garden, which can still win its star" {
+  set_time_limit(120s)
+  tab = open_puzzle("")
+  begin_strolls(tab, [2])
+  forget(tab, "Stroll no. 2")
+  expect not tab.is_visible("Carry on") and tab.is_focused(css(".today a"))
+  tab.visit("/?puzzle=stroll-2")
+  pick_all(tab, stroll_2)
+  expect text_of(tab, ".star") == "Star won"
+}
+
+test "today's garden is new once it's forgotten, and still counts toward the run" {
+  set_time_limit(120s)
+  tab = open_puzzle("stroll-940")
+  tab.click("Day 1, Romaine")
+  tab.click("All gardens")
+  expect text_of(tab, ".today .state") == "Stroll no. 940 Begun, 1 of 5"
+  forget(tab, "Stroll no. 940")
+  expect text_of(tab, ".today .state") == "Stroll no. 940 New"
+  tab.click(css(".today a"))
+  pick_all(tab, ["Lollo", "Butterhead", "Iceberg", "Iceberg", "Iceberg"])
+  expect run(tab) == "Run: 1 day"
+}
+
+test "forgetting doesn't bring back a star that a hint or an old diary has cost, and says so" {
+  set_time_limit(120s)
+  tab = open_puzzle("stroll-2")
+  if each(true, false) {
+    for button in ["Day 1, Lollo", "Hint"] { tab.click(button) }
+  } else {
+    tab.store(:local, notebook_key, old_save)
+  }
+
+  tab.click("All gardens")
+  tab.click("Forget Stroll no. 2")
+  expect tab.is_visible("Its diary will be wiped, and its star stays lost.")
+  tab.click(css("dialog button", text: "Forget"))
+  tab.visit("/?puzzle=stroll-2")
+  expect diary(tab, 5) == ["...."; 5]
+  pick_all(tab, stroll_2)
+  expect text_of(tab, ".tally") == "Solved" and text_of(tab, ".star") == "Star lost"
+}
+
+test "a tab that's behind forgets the marks that it hadn't heard of, in that garden alone" {
+  set_time_limit(120s)
+  tab = open_puzzle("")
+  begin_strolls(tab, [1])
+  behind_its_back(tab, "stroll-1", other => {
+    other.click("Day 2, Lollo")
+    begin_strolls(other, [2])
+  })
+
+  forget(tab, "Stroll no. 1")
+  expect listed(tab) == strolls([2]) and carry_on(tab) == strolls([2])
+}
+
+test "a garden that another tab has solved meanwhile is kept" {
+  set_time_limit(120s)
+  tab = open_puzzle("")
+  begin_strolls(tab, [1])
+  behind_its_back(tab, "stroll-1", other => pick_all(other, stroll_1))
+  forget(tab, "Stroll no. 1")
+  expect tab.is_visible("Stroll no. 1 has been solved in another tab, so it was kept.")
+  tab.visit("/?puzzle=stroll-1")
+  expect text_of(tab, ".tally") == "Solved" and text_of(tab, ".star") == "Star won"
+}
+
+test "the question stays about its own garden while another tab changes the list" {
+  set_time_limit(120s)
+  (tab, other) = (open_puzzle(""), open_puzzle(""))
+  begin_strolls(tab, [1, 2])
+  tab.click("Forget Stroll no. 2")
+  begin_strolls(other, [3])
+  tab.click(css("dialog button", text: "Forget"))
+  expect listed(tab) == strolls([3, 1]) and listed(other) == strolls([3, 1])
+
+  tab.click("Forget Stroll no. 1")
+  forget(other, "Stroll no. 1")
+  tab.click("Cancel")
+  expect listed(tab) == strolls([3]) and tab.is_focused("Forget Stroll no. 3")
+}
+
+test "the player is told if forgetting can't be saved" {
+  tab = open_puzzle("")
+  begin_strolls(tab, [1])
+  tab.set_storage_full(true)
+  forget(tab, "Stroll no. 1")
+  expect tab.is_visible("Your changes couldn't be saved on this device.")
+}
+
+test "on a phone, Forget fits beside the longest name, and a finger works it" {
+  tab = open_blank_tab()
+  tab.add_touch_screen()
+  tab.set_reduced_motion(true)
+  tab.resize(340, 640)
+  tab.visit("/?puzzle=fortnight-999")
+  tab.tap("Day 1, Lollo")
+  tab.tap("All gardens")
+  button = tab.bounding_box("Forget Fortnight no. 999")
+  expect button.height >= 24.0 and not button.overlaps(tab.bounding_box(css(".carry-on a")))
+  expect not tab.overflows_horizontally(css("html"))
+  tab.tap("Forget Fortnight no. 999")
+  tab.tap(css("dialog button", text: "Forget"))
+  expect listed(tab).is_empty() and tab.address() == "/"
 }
