@@ -69,12 +69,21 @@ pub helper game(id: PuzzleId) {
     if @diary != @last_saved { @history.clear() }
   }
 
+  // The history has a forgotten garden's marks, even if the diary was already blank here.
+  task follow_forgetting {
+    restart on progress.times_forgotten(id)
+
+    @history.clear()
+  }
+
   pub fn undo() {
+    if progress.missed_forgetting(id) { return }
     var earlier = copy @diary
     if @history.undo(edit earlier) { save(earlier) }
   }
 
   pub fn redo() {
+    if progress.missed_forgetting(id) { return }
     var later = copy @diary
     if @history.redo(edit later) { save(later) }
   }

@@ -79,16 +79,18 @@ pub const stroll_2: [Str; 5] = ["Butterhead", "Iceberg", "Iceberg", "Lollo", "Ro
 
 pub const notebook_key = "halfway-to-the-lettuce"
 pub const ledger_key = "halfway-to-the-lettuce-ledger"
+pub const forgettings_key = "halfway-to-the-lettuce-forgettings"
+const saved_keys: [Str; 3] = [notebook_key, ledger_key, forgettings_key]
 
 // Takes steps in a browser of their own, and then puts what they saved in the tab's browser without
 // its hearing, as if the tab had been frozen meanwhile.
 pub fn behind_its_back(tab: BrowserTab, slug: Str, steps: fn(BrowserTab)) {
   other = open_blank_tab(browser: "other")
   other.set_reduced_motion(true)
-  for key in [notebook_key, ledger_key] { other.store(:local, key, tab.stored(:local, key)) }
+  for key in saved_keys { other.store(:local, key, tab.stored(:local, key)) }
   other.visit("/?puzzle={slug}")
   steps(other)
-  for key in [notebook_key, ledger_key] {
+  for key in saved_keys {
     tab.store(:local, key, other.stored(:local, key), is_heard: false)
   }
 
@@ -98,4 +100,9 @@ pub fn behind_its_back(tab: BrowserTab, slug: Str, steps: fn(BrowserTab)) {
 // Picks a lettuce for each day, from day 1.
 pub fn pick_all(tab: BrowserTab, titles: [Str]) {
   for i, title in titles { tab.click("Day {i + 1}, {title}") }
+}
+
+pub fn forget_garden(tab: BrowserTab, title: Str) {
+  tab.click("Forget {title}")
+  tab.click(css("dialog button", text: "Forget"))
 }

@@ -1,5 +1,6 @@
-// What the browser remembers: the notebook and the ledger. Each change is made to the newest saved
-// value, and not to this tab's, which may be behind.
+// What the browser remembers: the notebook, the ledger and the forgettings. Each change is made to
+// the newest saved value, and not to this tab's, which may be behind.
+import json { Json }
 import locale
 import storage
 import time { Date }
@@ -13,18 +14,26 @@ import ./puzzle { Puzzle }
 import ./setter { Level }
 import ./states { Begun, State }
 
+// How many times each garden has been forgotten, by its slug. A blank diary doesn't tell another
+// tab that. It's saved apart, or a tab that runs an older page would drop it.
+data Forgettings { times: Map<Text, Int> = Map() }
+
+Forgettings is Json
+
 live notebook = storage.slot("halfway-to-the-lettuce", Notebook())
 live ledger = storage.slot("halfway-to-the-lettuce-ledger", Ledger())
+live forgettings = storage.slot("halfway-to-the-lettuce-forgettings", Forgettings {})
 
 // A save has set aside text that it couldn't read.
 var has_set_aside = false
 
 pub live is_unreadable = @has_set_aside or @notebook.is_unreadable or @ledger.is_unreadable
 
-// A tab that's behind may not have heard of the damage, and its save would hide it.
-fn check_for_damage() {
+// A tab that's behind may not have heard of a forgetting, or of damage that its save would hide.
+fn catch_up() {
   @notebook.read_again()
   @ledger.read_again()
+  @forgettings.read_again()
   @has_set_aside = @is_unreadable
 }
 
@@ -41,7 +50,7 @@ pub fn is_passed_over(id: PuzzleId, days: Day) -> Bool {
 
 // `edited` is what this tab has made of the diary that it `saw`.
 pub fn save(id: PuzzleId, puzzle: Puzzle, saw: Diary, edited: Diary) {
-  check_for_damage()
+  catch_up()
   date = today()
   saved = @notebook.change(it => it.write(id, puzzle, saw, edited))
   if id is :garden(_, _) { @ledger.change(it => it.note_save(id, saved, date)) }
@@ -50,7 +59,7 @@ pub fn save(id: PuzzleId, puzzle: Puzzle, saw: Diary, edited: Diary) {
 // The garden is given a diary too, so that its star stays lost even if the ledger is damaged.
 pub fn note_hint(id: PuzzleId, days: Day) {
   if id is :lesson(_) { return }
-  check_for_damage()
+  catch_up()
   @ledger.change(it => it.note_hint(id))
   @notebook.change(it => it.open(id, days))
 }
@@ -58,8 +67,36 @@ pub fn note_hint(id: PuzzleId, days: Day) {
 // It's false if another tab has solved the garden, which is then kept. The ledger is left as it is,
 // so a star that's lost stays lost.
 pub fn forget(id: PuzzleId) -> Bool {
-  check_for_damage()
-  @notebook.change(it => it.forget(id))
+  catch_up()
+  if not @notebook.change(it => it.forget(id)) { return false }
+  @forgettings.change(it => it.times.get_or_insert(id.slug(), 0) += 1)
+  true
+}
+
+pub fn times_forgotten(id: PuzzleId) -> Int { @forgettings.value.times.get(id.slug()) else 0 }
+
+// Catches up, and says whether the garden had been forgotten without this tab's hearing.
+pub fn missed_forgetting(id: PuzzleId) -> Bool {
+  heard = times_forgotten(id)
+  @forgettings.read_again()
+  if times_forgotten(id) == heard { return false }
+  catch_up()
+  true
+}
+
+var followed = @forgettings.value.times
+
+// A tab that couldn't save keeps its own notebook, and no longer takes in the other tabs'.
+task forget_unsaved_marks {
+  restart on @forgettings.value.times
+
+  for slug, times in @forgettings.value.times {
+    if not @notebook.has_failed or @followed.get(slug) == times { continue }
+    id = PuzzleId.parse(slug) else continue
+    _ = @notebook.change(it => it.forget(id))
+  }
+
+  @followed = @forgettings.value.times
 }
 
 pub fn star_of(id: PuzzleId) -> Star? { @ledger.value.star_of(id, @notebook.value.past_of(id)) }

@@ -1,5 +1,5 @@
 import test_tabs { css, wait }
-import ./helpers { open_puzzle, pick_all, row, text_of }
+import ./helpers { behind_its_back, diary, forget_garden, open_puzzle, pick_all, row, text_of }
 
 with test_tabs
 
@@ -153,4 +153,81 @@ test "a puzzle that two tabs finish between them counts as solved" {
   tab.click("Day 3, Butterhead")
   tab.click("All gardens")
   expect text_of(tab, ".done + b") == "One small bed"
+}
+
+test "a tab that has a forgotten garden open shows a blank diary, with nothing to undo" {
+  set_time_limit(120s)
+  (first, second) = (open_puzzle("week-12"), open_puzzle(""))
+  pick_all(first, ["Romaine", "Iceberg"])
+  forget_garden(second, "Week no. 12")
+  expect diary(first, 7) == ["...."; 7] and first.is_disabled("Undo")
+  first.click("Day 7, Lollo")
+  expect diary(first, 7) == ["....", "....", "....", "....", "....", "....", "..O."]
+  expect text_of(second, ".carry-on a") == "Week no. 12 1 of 7"
+  first.click("Undo")
+  expect diary(first, 7) == ["...."; 7] and first.is_disabled("Undo")
+}
+
+test "forgetting one garden leaves a tab with another its marks, its hint and its Undo" {
+  set_time_limit(120s)
+  (first, second) = (open_puzzle("stroll-1"), open_puzzle("stroll-2"))
+  for button in ["Day 1, Lollo", "Hint"] { first.click(button) }
+  for button in ["Day 1, Lollo", "All gardens"] { second.click(button) }
+  forget_garden(second, "Stroll no. 2")
+  expect row(first, 1) == "..O." and first.is_visible("Clear day 1")
+  first.click("Undo")
+  expect row(first, 1) == "...."
+}
+
+// In each case, the tab's history holds a mark for a day that it shows as blank.
+test "a tab that missed the forgetting can't bring a mark back" {
+  set_time_limit(240s)
+  (before, after, last_day) = each(
+    ("Day 2, Iceberg", "Undo", "...."),
+    ("Start over", "Undo", "...."),
+    ("Undo", "Redo", "...."),
+    ("Start over", "Day 5, Lollo", "..O."),
+    ("Start over", "Hint", "...."),
+  )
+  tab = open_puzzle("stroll-1")
+  pick_all(tab, ["Romaine", "Iceberg"])
+  tab.click(before)
+  behind_its_back(tab, "stroll-1", other => {
+    for button in ["Day 3, Lollo", "All gardens"] { other.click(button) }
+    forget_garden(other, "Stroll no. 1")
+  })
+
+  tab.click(after)
+  expect diary(tab, 5) == ["....", "....", "....", "....", last_day]
+  expect tab.is_disabled("Undo") and tab.is_disabled("Redo")
+}
+
+test "a tab whose marks couldn't be saved drops them too when their garden is forgotten" {
+  set_time_limit(120s)
+  (first, second) = (open_puzzle("stroll-1"), open_puzzle(""))
+  first.click("Day 1, Lollo")
+  first.set_storage_full(true)
+  first.click("Day 2, Lollo")
+  first.set_storage_full(false)
+  forget_garden(second, "Stroll no. 1")
+  expect diary(first, 5) == ["...."; 5] and first.is_disabled("Undo")
+  first.click("Day 5, Lollo")
+  first.reload()
+  expect diary(first, 4) == ["...."; 4]
+}
+
+test "a fresh attempt that couldn't be saved outlasts the forgetting of another garden" {
+  set_time_limit(120s)
+  (first, second) = (open_puzzle("stroll-1"), open_puzzle("stroll-2"))
+  for tab in [first, second] {
+    for button in ["Day 1, Lollo", "All gardens"] { tab.click(button) }
+  }
+
+  forget_garden(second, "Stroll no. 1")
+  first.visit("/?puzzle=stroll-1")
+  first.set_storage_full(true)
+  first.click("Day 2, Lollo")
+  first.set_storage_full(false)
+  forget_garden(second, "Stroll no. 2")
+  expect diary(first, 2) == ["....", "..O."]
 }

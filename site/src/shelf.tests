@@ -2,8 +2,8 @@ import json
 import test_tabs { BrowserTab, css, open_blank_tab, wait }
 import ./catalog { PuzzleId }
 import ./helpers {
-  behind_its_back, counts_in_book, diary, ledger_key, notebook_key, open_puzzle, pick_all, row,
-  stroll_1, stroll_2, text_of,
+  behind_its_back, counts_in_book, diary, forget_garden, ledger_key, notebook_key, open_puzzle,
+  pick_all, row, stroll_1, stroll_2, text_of,
 }
 
 with test_tabs
@@ -197,11 +197,6 @@ test "no tab takes away a solve, a star, a date or a hint, even one that runs th
 // These read and use the first screen as it stands, without loading it again.
 fn listed(tab: BrowserTab) -> List<Text> { tab.texts(css(".carry-on a")) }
 
-fn forget(tab: BrowserTab, title: Str) {
-  tab.click("Forget {title}")
-  tab.click(css("dialog button", text: "Forget"))
-}
-
 fn begin_strolls(tab: BrowserTab, numbers: [Int]) {
   for number in numbers {
     tab.visit("/?puzzle=stroll-{number}")
@@ -232,7 +227,7 @@ test "Forget asks first, and then wipes that garden and no other" {
     expect tab.is_focused("Forget Week no. 12")
   }
 
-  forget(tab, "Week no. 12")
+  forget_garden(tab, "Week no. 12")
   expect listed(tab) == ["Stroll no. 2 0 of 5"] and tab.address() == "/"
   expect tab.is_focused("Forget Stroll no. 2")
   tab.reload()
@@ -264,7 +259,7 @@ test "Carry on goes with its last garden, which can still win its star" {
   set_time_limit(120s)
   tab = open_puzzle("")
   begin_strolls(tab, [2])
-  forget(tab, "Stroll no. 2")
+  forget_garden(tab, "Stroll no. 2")
   expect not tab.is_visible("Carry on") and tab.is_focused(css(".today a"))
   tab.visit("/?puzzle=stroll-2")
   pick_all(tab, stroll_2)
@@ -277,7 +272,7 @@ test "today's garden is new once it's forgotten, and still counts toward the run
   tab.click("Day 1, Romaine")
   tab.click("All gardens")
   expect text_of(tab, ".today .state") == "Stroll no. 940 Begun, 1 of 5"
-  forget(tab, "Stroll no. 940")
+  forget_garden(tab, "Stroll no. 940")
   expect text_of(tab, ".today .state") == "Stroll no. 940 New"
   tab.click(css(".today a"))
   pick_all(tab, ["Lollo", "Butterhead", "Iceberg", "Iceberg", "Iceberg"])
@@ -312,7 +307,7 @@ test "a tab that's behind forgets the marks that it hadn't heard of, in that gar
     begin_strolls(other, [2])
   })
 
-  forget(tab, "Stroll no. 1")
+  forget_garden(tab, "Stroll no. 1")
   expect listed(tab) == strolls([2]) and carry_on(tab) == strolls([2])
 }
 
@@ -321,7 +316,7 @@ test "a garden that another tab has solved meanwhile is kept" {
   tab = open_puzzle("")
   begin_strolls(tab, [1])
   behind_its_back(tab, "stroll-1", other => pick_all(other, stroll_1))
-  forget(tab, "Stroll no. 1")
+  forget_garden(tab, "Stroll no. 1")
   expect tab.is_visible("Stroll no. 1 has been solved in another tab, so it was kept.")
   tab.visit("/?puzzle=stroll-1")
   expect text_of(tab, ".tally") == "Solved" and text_of(tab, ".star") == "Star won"
@@ -337,7 +332,7 @@ test "the question stays about its own garden while another tab changes the list
   expect listed(tab) == strolls([3, 1]) and listed(other) == strolls([3, 1])
 
   tab.click("Forget Stroll no. 1")
-  forget(other, "Stroll no. 1")
+  forget_garden(other, "Stroll no. 1")
   tab.click("Cancel")
   expect listed(tab) == strolls([3]) and tab.is_focused("Forget Stroll no. 3")
 }
@@ -346,7 +341,7 @@ test "the player is told if forgetting can't be saved" {
   tab = open_puzzle("")
   begin_strolls(tab, [1])
   tab.set_storage_full(true)
-  forget(tab, "Stroll no. 1")
+  forget_garden(tab, "Stroll no. 1")
   expect tab.is_visible("Your changes couldn't be saved on this device.")
 }
 
