@@ -1,3 +1,6 @@
+/* It shrinks to stay on one line, so that nothing moves when a band is missed. */
+.miss { font-size: min(1em, 4.15cqw); line-height: 1lh }
+
 .picture { position: relative; display: grid }
 
 /* It lies on the hedge, so that nothing moves when a day is settled. */

@@ -13,9 +13,9 @@ pub view Scope(game: game, viewer: viewer) {
     <b>{@said}</b>
     if judge.standing(viewer.sighting, game.diary) != :clashes {
       <span class="muted">{wording.bounds(viewer.sighting)}</span>
-    } else if viewer.snail is not none and viewer.sighting.shape() == :band {
+    } else if viewer.snail is some(place) and viewer.sighting.shape() == :band {
       // A band can be missed by less than a pixel, and then only the fractions show it.
-      <span class="danger">"Yours is outside {wording.bounds(viewer.sighting)}"</span>
+      <span class="danger miss">{wording.miss(viewer.sighting.strips[0], place)}</span>
     } else {
       <span class="danger">"Your diary puts the snail somewhere else."</span>
     }

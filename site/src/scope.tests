@@ -88,7 +88,7 @@ test "once every day up to a sighting's is settled, the snail is drawn where the
   tab.click(owl)
   expect tab.attribute(owl, "aria-description") == "Clashes with your diary"
   expect text_of(tab, ".place") == "Your snail: 21/80 east, 7/20 north"
-  expect text_of(tab, ".caption span") == "Yours is outside east − north from 0 to 1/4"
+  expect text_of(tab, ".caption span") == "east − north is −7/80, not 0 to 1/4"
   expect has_pinned_snail(tab, 0.2625, 0.35)
 
   tab.click("Day 2, Butterhead")
@@ -120,4 +120,27 @@ test "on a phone, the longest fractions fit, and move nothing" {
   expect text_of(tab, ".place") == "81917/81920 east, 20479/20480 north"
   expect tab.bounding_box(css("canvas")) == garden
   expect tab.bounding_box(css(".place")).width < garden.width
+}
+
+const long_trail: [Str; 14] = [
+  "Romaine", "Iceberg", "Lollo", "Iceberg", "Butterhead", "Iceberg", "Romaine", "Butterhead",
+  "Lollo", "Butterhead", "Lollo", "Romaine", "Lollo", "Romaine",
+]
+
+test "on a phone, a missed band's caption gives the snail's own measure, on one line" {
+  set_time_limit(120s)
+  tab = open_puzzle("fortnight-999")
+  pick_all(tab, long_trail)
+  for (width, height) in [(340, 640), (667, 375)] {
+    tab.resize(width, height)
+    for (band, caption) in [
+      ("Newt’s band on day 14", "east − north is −12061/20480, not −1/8 to −1/16"),
+      ("Moth’s band on day 14", "east + north is 13807/20480, not 1/8 to 5/16"),
+    ] {
+      tab.click(band)
+      expect text_of(tab, ".caption span") == caption
+      expect tab.bounding_box(css(".caption span")).height < 20.0
+      expect not tab.overflows_horizontally(css(".caption"))
+    }
+  }
 }

@@ -1,8 +1,8 @@
 // Sightings and hints in words.
-import ./garden { Day, Lettuce, fraction }
+import ./garden { Day, Lettuce, Point, fraction, spells }
 import ./puzzle { Puzzle }
 import ./quarters { side }
-import ./sighting { Sighting, Strip }
+import ./sighting { Measure, Sighting, Strip }
 
 const witnesses: List<Text> = [
   "Robin", "Toad", "Owl", "Mole", "Wren", "Fox", "Bee", "Cat", "Newt", "Moth", "Hare", "Vole",
@@ -25,13 +25,33 @@ pub fn name_of(sighting: Sighting, index: Size) -> Text {
 pub fn bounds(sighting: Sighting) -> Text { sighting.strips.map(bounds_of_strip).join(", ") }
 
 fn bounds_of_strip(strip: Strip) -> Text {
-  span = "{fraction(strip.low, side)} to {fraction(strip.high, side)}"
   match strip.measure {
-    :eastward => "{span} east"
-    :northward => "{span} north"
-    :sum => "east + north from {span}"
-    :difference => "east − north from {span}"
+    :eastward | :northward => "{span(strip)} {words_for(strip.measure)}"
+    :sum | :difference => "{words_for(strip.measure)} from {span(strip)}"
   }
+}
+
+// Such as "east − north is −7/80, not 0 to 1/4".
+pub fn miss(strip: Strip, place: Point) -> Text {
+  "{words_for(strip.measure)} is {measured(strip.measure, place)}, not {span(strip)}"
+}
+
+fn measured(measure: Measure, place: Point) -> Text {
+  claim if measure == :sum { spells(result, place.x + place.y, place.scale) }
+  claim if measure == :difference { spells(result, place.x - place.y, place.scale) }
+
+  fraction(measure.at(place.x, place.y), place.scale)
+}
+
+fn span(strip: Strip) -> Text {
+  "{fraction(strip.low, side)} to {fraction(strip.high, side)}"
+}
+
+table words_for(measure: Measure) -> Str {
+  :eastward   => "east"
+  :northward  => "north"
+  :sum        => "east + north"
+  :difference => "east − north"
 }
 
 // Such as ", as Robin and Toad saw", or nothing for a day when nobody saw the snail.
