@@ -106,3 +106,9 @@ pub fn forget_garden(tab: BrowserTab, title: Str) {
   tab.click("Forget {title}")
   tab.click(css("dialog button", text: "Forget"))
 }
+
+// In Fortnight no. 999, this misses both of the last day's bands.
+pub const long_trail: [Str; 14] = [
+  "Romaine", "Iceberg", "Lollo", "Iceberg", "Butterhead", "Iceberg", "Romaine", "Butterhead",
+  "Lollo", "Butterhead", "Lollo", "Romaine", "Lollo", "Romaine",
+]

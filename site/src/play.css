@@ -28,7 +28,7 @@ h1 { font-size: 1.5rem; line-height: 1.2 }
   h1 { font-size: 1.1rem }
   .tally { font-size: 0.8rem }
   .scene { position: static; gap: 0.35rem }
-  .scene :global(.stage) { justify-self: center; width: min(100%, 42dvh) }
+  .scene :global(.stage), .scene :global(.picture) { justify-self: center; width: min(100%, 42dvh) }
   .side { align-content: start; gap: 0.4rem; max-height: 100%; padding-block-end: 0.5rem; overflow-y: auto; scroll-padding-block-start: 2.5rem }
   .tools { position: sticky; top: 0; z-index: 2; gap: 0; padding-block-end: 2px; background: var(--paper) }
   .advice { padding: 0.5rem 0.7rem; font-size: 0.85rem }

@@ -3,27 +3,33 @@
 
 .picture { position: relative; display: grid }
 
-/* It lies on the hedge, so that nothing moves when a day is settled. */
+/* It lies on the hedge, so that nothing moves when a day is settled. Long fractions take a line
+   each, to stay between the lettuces' names. */
 .place {
   position: absolute;
-  top: 0.9cqw;
+  top: 4%;
   left: 50%;
   display: flex;
   gap: 0.3em;
   align-items: center;
-  translate: -50%;
+  width: max-content;
+  max-width: 53%;
+  min-height: 1.45em;
+  translate: -50% -50%;
   padding: 0 0.5em;
   border-radius: 1em;
   background: #fff8e1;
   color: #22301b;
   font-size: clamp(0.65rem, 2.2cqw, 0.95rem);
   font-weight: 600;
-  line-height: 1.45;
-  white-space: nowrap;
+  line-height: 1;
+  text-align: center;
+  text-wrap: balance;
   pointer-events: none;
 }
 
-.place :global(svg) { width: 1.1em; height: 1.1em }
+.place span { flex: none }
+.place :global(svg) { flex: none; width: 1.1em; height: 1.1em }
 
 .crumbs { display: flex; flex-direction: row; gap: 0.3rem; align-items: center; min-width: 0 }
 .crumbs button { flex: none }

@@ -1,5 +1,5 @@
 import test_tabs { BrowserTab, TestColor, css }
-import ./helpers { color_at, filled_squares, open_puzzle, pick_all, text_of }
+import ./helpers { color_at, filled_squares, long_trail, open_puzzle, pick_all, text_of }
 
 with test_tabs
 
@@ -121,11 +121,6 @@ test "on a phone, the longest fractions fit, and move nothing" {
   expect tab.bounding_box(css("canvas")) == garden
   expect tab.bounding_box(css(".place")).width < garden.width
 }
-
-const long_trail: [Str; 14] = [
-  "Romaine", "Iceberg", "Lollo", "Iceberg", "Butterhead", "Iceberg", "Romaine", "Butterhead",
-  "Lollo", "Butterhead", "Lollo", "Romaine", "Lollo", "Romaine",
-]
 
 test "on a phone, a missed band's caption gives the snail's own measure, on one line" {
   set_time_limit(120s)

@@ -1,6 +1,6 @@
 import browser
-import test_tabs
-import ./helpers { color_at, open_puzzle, pick_all }
+import test_tabs { css }
+import ./helpers { color_at, long_trail, open_puzzle, pick_all, text_of }
 import ./paint/lettering { Lettering, Words }
 
 shared type Reader { written: List<Words> = [] }
@@ -112,4 +112,29 @@ test "a label's words are inked across it" with test_tabs {
     .filled_by(41, i => i - 20)
     .filter(step => color_at(tab, 0.75 + F64(step) / 504.0, 0.193).r < 120)
   expect inked.size >= 8 and inked.any(step => step < -10) and inked.any(step => step > 10)
+}
+
+test "on any screen, the snail's fractions stay on the hedge, between the lettuces' names"
+    with test_tabs, Lettering = Reader {} {
+  set_time_limit(180s)
+  (trail, fractions) = each(
+    (long_trail, "873/20480 east, 6467/10240 north"),
+    (["Iceberg"; 14], "81917/81920 east, 20479/20480 north"),
+  )
+  tab = open_puzzle("fortnight-999")
+  pick_all(tab, trail)
+  tab.click("Moth’s band on day 14")
+  [west, east] = Lettering.written.filter(it => it.at.y < 20.0) else panic("two names")
+
+  // The names have seven letters, and none of their fonts averages over 0.66 of its size.
+  (from, to) = (west.at.x + 2.31 * west.size, east.at.x - 2.31 * east.size)
+  for (width, height) in [(340, 640), (390, 800), (667, 375), (768, 1024), (1280, 800)] {
+    tab.resize(width, height)
+    (garden, label) = (tab.bounding_box(css("canvas")), tab.bounding_box(css(".place")))
+    scale = 600.0 / garden.width
+    expect text_of(tab, ".place").ends_with(fractions)
+    expect from < (label.x - garden.x) * scale and (label.x + label.width - garden.x) * scale < to
+    expect garden.y <= label.y and (label.y + label.height - garden.y) * scale <= 48.0
+    expect not tab.overflows_horizontally(css(".place"))
+  }
 }
