@@ -31,7 +31,9 @@ pub fn row(tab: BrowserTab, day: Int) -> Text {
   marks
 }
 
-pub fn diary(tab: BrowserTab, days: Size) -> List<Text> { List.filled_by(days, i => row(tab, i + 1)) }
+pub fn diary(tab: BrowserTab, days: Size) -> List<Text> {
+  List.filled_by(days, i => row(tab, i + 1))
+}
 
 pub fn text_of(tab: BrowserTab, selector: Str) -> Text { tab.texts(css(selector)).join(" | ") }
 

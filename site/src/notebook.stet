@@ -55,9 +55,9 @@ pub fn Notebook.open(edit self, id: PuzzleId, days: Day) {
   if not @diaries.has(id.slug()) { @diaries[id.slug()] = Diary.blank(days) }
 }
 
-// Rubs out every mark, whichever tab made it. The blank diary stays, since without one a garden that
-// was played before there were stars would pass for unplayed. A puzzle that's solved is left alone,
-// and gives false.
+// Rubs out every mark, whichever tab made it. The blank diary stays, since without one a garden
+// that was played before there were stars would pass for unplayed. A puzzle that's solved is left
+// alone, and gives false.
 pub fn Notebook.forget(edit self, id: PuzzleId) -> Bool {
   claim result == not old @solved.has(id.slug())
   claim result or identical(self, old self)

@@ -1,5 +1,5 @@
 // Which state each garden is in. None of this sets a puzzle, so it's quick for a whole level.
-import ./catalog { Number, PuzzleId, gardens_per_level }
+import ./catalog { Number, PuzzleId, a_slug_names_its_puzzle, gardens_per_level }
 import ./ledger { Ledger }
 import ./notebook { Notebook }
 import ./setter { Level }
@@ -35,6 +35,47 @@ pub fn state_of(notebook: Notebook, ledger: Ledger, level: Level, number: Number
       if diary.has_a_mark() { :begun(diary.settled_days()) } else { :new }
     }
   }
+}
+
+spec fn forgotten(notebook: Notebook, id: PuzzleId) -> Notebook {
+  var after = copy notebook
+  _ = after.forget(id)
+  after
+}
+
+pub proof fn a_forgotten_garden_is_new(notebook: Notebook, ledger: Ledger, garden: Begun) {
+  require is_begun(garden, notebook, ledger)
+  claim state_of(forgotten(notebook, garden.id()), ledger, garden.level, garden.number) == :new
+}
+
+// Nobody gets round a hint by forgetting, and nobody loses a star that's won or still to win.
+pub proof fn forgetting_changes_no_star(
+  notebook: Notebook,
+  ledger: Ledger,
+  id: PuzzleId,
+  any_id: PuzzleId,
+) {
+  claim ledger.star_of(any_id, forgotten(notebook, id).past_of(any_id))
+    == ledger.star_of(any_id, notebook.past_of(any_id))
+}
+
+pub proof fn forgetting_changes_no_other_garden(
+  notebook: Notebook,
+  ledger: Ledger,
+  id: PuzzleId,
+  level: Level,
+  number: Number,
+) {
+  spec other = PuzzleId.garden(level, number)
+
+  require other != id
+
+  spec after = forgotten(notebook, id)
+  claim after.diaries.get(other.slug()) == notebook.diaries.get(other.slug())
+  claim state_of(after, ledger, level, number) == state_of(notebook, ledger, level, number)
+
+  a_slug_names_its_puzzle(id)
+  a_slug_names_its_puzzle(other)
 }
 
 // The states of a level's gardens, from no. 1.
