@@ -90,6 +90,11 @@ Stars, hints, counted dates and the order of changes are a second value, the *le
 which still runs the old page can't drop them. Damage to it is reported in the same way. The diaries
 and solves then stay, but the stars and the run go, and no garden that had a diary or a hint can earn one.
 
+A third value counts how often each garden has been forgotten, so that a tab which missed it can't undo
+its way back to the old marks. It holds no progress, so damage to it isn't reported. Forgetting has two
+limits. If it can't be saved, the player gets the notice, and a reload finds the garden as it was. And a
+tab that still runs the page from before Forget, and has missed it, can put a mark back by Undo or Redo.
+
 ## The rules that it keeps
 
 These are **proved**, for every input. A *filled square* is one of a sighting's smallest quarters that
@@ -99,6 +104,7 @@ the sighting covers some of, and whose days the diary still allows.
 |-|-|
 | A crawl exactly halves the distance to the lettuce. Places are fractions of whole numbers, and nothing is rounded. | `Point.halfway_to`, `resting_place` |
 | A fraction is written exactly, and in its lowest terms. | `fraction` |
+| The snail's east + north or east − north, for a missed band, is written in the same way. | `measured` |
 | The snail is in the nested quarter that its days name, with the latest day as the largest. | `quarters_tell_the_days`, `square_at` |
 | No snail can rest on the edge of any sighting. It starts at (2/5, 1/5), so its measures keep a 5 in their denominators, and edges have only 2s. | `never_on_an_edge` |
 | A sighting is a stripe, a bed or a band, with its edges on the grid of its smallest quarters. Only a band cuts through one of those. | `Sighting`, `only_bands_cut_squares` |
@@ -132,6 +138,9 @@ the sighting covers some of, and whose days the diary still allows.
 | No change to the notebook or the ledger takes away a solve, a star, a counted date or a lost star's record, whatever the tab had seen. | `Notebook`, `Ledger` |
 | A garden is starred, solved, begun or new as defined above, and a book's counts have each garden once. | `state_of`, `counts_of` |
 | Carry on has the five begun gardens that come first, or all if there are fewer, in order. A save that changes a diary puts its garden first, and no other save or hint moves one. | `carry_on`, `Ledger.note_save` |
+| Forgetting leaves no mark in the diary, so a begun garden is then new. It leaves a solved puzzle alone. | `Notebook.forget`, `a_forgotten_garden_is_new` |
+| Forgetting in the notebook changes no other garden's diary or state, and no garden's star, whether that's won, lost or still to win. | `forgetting_changes_no_other_garden`, `forgetting_changes_no_star` |
+| The page doesn't call the function that saves a forgetting until a question has been answered yes. | app.stet |
 | The next garden has never been solved, and only solved ones are skipped. There's none just when all are solved. | `next_unsolved` |
 | Each date has the level and the number that are given above. | `level_on`, `number_on` |
 | A date comes to count just when a save that's given that date solves its garden. The run is the dates in a row up to today, or up to yesterday. | `Ledger.note_save`, `run_of` |
@@ -146,7 +155,7 @@ the sighting covers some of, and whose days the diary still allows.
   change from the newest that's stored, are only tested. A browser has no lock on its storage, so if two
   tabs save within a few milliseconds, one change may be lost.
 - They're about calls that return, so they leave out a panic, or running out of stack or memory.
-  `stet prove` assumes nothing of this project's own code. The claim in app.stet rests on Stet's
+  `stet prove` assumes nothing of this project's own code. The claims in app.stet rest on Stet's
   experimental model of a page.
 
 These are **only tested**.
@@ -160,6 +169,9 @@ These are **only tested**.
 - That each save and hint reaches the ledger, with the right garden and the player's own date. Page
   tests cover tabs that are behind, old saves, damage and midnight in three zones, and a model of two
   tabs checks the notebook and the ledger together.
+- Forget: its question, that it's about the right garden, the focus, and that it leaves the ledger alone.
+  So is the rule that the marks don't come back, after a reload or from a tab that's open, behind or
+  unable to save.
 - The book, its box and its pages, and the first screen's lists. With all 3,996 gardens begun, a book
   and the first screen each opened in under 0.15 s when timed by hand.
 - The layout, from a phone of 340 by 640 or 667 by 375 up to a laptop, with a hint showing and at each

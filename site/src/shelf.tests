@@ -229,7 +229,7 @@ test "Forget asks first, and then wipes that garden and no other" {
 
   forget_garden(tab, "Week no. 12")
   expect listed(tab) == ["Stroll no. 2 0 of 5"] and tab.address() == "/"
-  expect tab.is_focused("Forget Stroll no. 2")
+  expect tab.is_focused("Forget Stroll no. 2") and tab.stored(:local, ledger_key) == saved[1]
   tab.reload()
   expect listed(tab) == ["Stroll no. 2 0 of 5"]
   expect counts_in_book(tab, "week") == "0 starred | 0 solved | 0 begun | 999 new"
