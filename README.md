@@ -98,7 +98,8 @@ tab that still runs the page from before Forget, and has missed it, can put a ma
 ## The rules that it keeps
 
 These are **proved**, for every input. A *filled square* is one of a sighting's smallest quarters that
-the sighting covers some of, and whose days the diary still allows.
+the sighting covers some of, and whose days the diary still allows. The *notebook* is the saved value
+that holds the diaries and the solves.
 
 | The garden | Where |
 |-|-|
@@ -108,7 +109,7 @@ the sighting covers some of, and whose days the diary still allows.
 | The snail is in the nested quarter that its days name, with the latest day as the largest. | `quarters_tell_the_days`, `square_at` |
 | No snail can rest on the edge of any sighting. It starts at (2/5, 1/5), so its measures keep a 5 in their denominators, and edges have only 2s. | `never_on_an_edge` |
 | A sighting is a stripe, a bed or a band, with its edges on the grid of its smallest quarters. Only a band cuts through one of those. | `Sighting`, `only_bands_cut_squares` |
-| The picture of a sighting is given every quarter, each with its own day and lettuce, and with whether it's lit and still allowed. | `tiles` |
+| The list of quarters that a sighting is drawn from has them all. Each has the right day and lettuce, and says truly whether the sighting touches it and the diary allows it. | `tiles` |
 
 | Every puzzle | Where |
 |-|-|
@@ -121,40 +122,41 @@ the sighting covers some of, and whose days the diary still allows.
 | The diary | Where |
 |-|-|
 | A day is settled just when one lettuce is left. A diary is solved just when every day has only its true lettuce left. | `Entry.settled`, `is_solved` |
-| Once every day up to a sighting's is settled, it has a tick if the snail would be in it, and a red mark if not. | `standing` |
+| Once every day up to a sighting's is settled, the sighting has a tick if the snail would be in it, and a red mark if not. | `standing` |
 | Until then, it has a red mark just when it has no filled square. It has a tick just when its own days are settled, each day before has a lettuce left, and the snail would be in it whichever of those it chose. | `standing` |
 | So a tick is true of every trail that the diary allows. A band's may have to wait, since earlier days decide which side of its edge the snail is on. | `standing` |
 | A diary with no mistake has no red mark, and a full one that's wrong has at least one. Every sighting has a tick just when the puzzle is solved. | `standing`, `a_full_wrong_diary_clashes`, `all_ticks_mean_solved` |
-| It gives the snail's place on a day just when every day up to that one is settled, and that's where those lettuces lead. | `Diary.place_on` |
+| The diary gives the snail's place on a day just when every day up to that one is settled, and that's where those lettuces lead. | `Diary.place_on` |
 | There's a hint just when the diary isn't solved. It reports a mistake just when there is one, and names the first wrong day. | `hint` |
 | Any other hint rules out at least one lettuce: just those of its day that are still open, and have no filled square in the sighting that it names. It never rules out a true one. | `hint` |
 | Following the hints solves any diary, right or wrong, in at most four hints for each day. | `each_hint_brings_the_end_closer` |
-| Merging a tab's change into the saved diary keeps each day that another tab has changed unseen. Every other day is as this tab has it. | `Diary.with_edits` |
+| When a tab's change is merged into the saved diary, a day that another tab changed without its knowing is kept. Every other day is as this tab has it. | `Diary.with_edits` |
 
 | Progress | Where |
 |-|-|
-| A save gives a garden a star just when it solves it for the first time, with no hint on record and no diary from before the ledger. It changes no other garden's star. | `Notebook.write`, `Ledger.note_save` |
-| The page works out no hint without first calling the function that notes it. Noting one loses a star that's still to win, and neither gives a star nor takes one that's won. | app.stet, `Ledger.note_hint` |
-| No change to the notebook or the ledger takes away a solve, a star, a counted date or a lost star's record, whatever the tab had seen. | `Notebook`, `Ledger` |
+| A garden gets a star just when it's first solved with no hint on record, unless it had a diary that the ledger didn't know of. A save changes no other garden's star. | `Notebook.write`, `Ledger.note_save` |
+| Recording a hint loses a star that's still to win, and neither gives a star nor takes one that's won. The page tries to record each hint before it gives it. That the record is made and kept is only tested. | app.stet, `Ledger.note_hint` |
+| No change to the notebook or the ledger takes away a solve, a star, a counted date or the record of a hint. That a tab which is behind doesn't save over them is only tested. | `Notebook`, `Ledger` |
 | A garden is starred, solved, begun or new as defined above, and a book's counts have each garden once. | `state_of`, `counts_of` |
 | Carry on has the five begun gardens that come first, or all if there are fewer, in order. A save that changes a diary puts its garden first, and no other save or hint moves one. | `carry_on`, `Ledger.note_save` |
 | Forgetting leaves no mark in the diary, so a begun garden is then new. It leaves a solved puzzle alone. | `Notebook.forget`, `a_forgotten_garden_is_new` |
-| Forgetting in the notebook changes no other garden's diary or state, and no garden's star, whether that's won, lost or still to win. | `forgetting_changes_no_other_garden`, `forgetting_changes_no_star` |
-| The page doesn't call the function that saves a forgetting until a question has been answered yes. | app.stet |
+| Wiping a forgotten garden's diary changes no other garden's diary or state. It changes no garden's star, whether that's won, lost or still to win. | `forgetting_changes_no_other_garden`, `forgetting_changes_no_star` |
+| The page doesn't forget a garden until a question has been answered yes. This doesn't cover a tab that couldn't save, which wipes its own copy of a diary when another tab forgets that garden. | app.stet |
 | The next garden has never been solved, and only solved ones are skipped. There's none just when all are solved. | `next_unsolved` |
-| Each date has the level and the number that are given above. | `level_on`, `number_on` |
-| A date comes to count just when a save that's given that date solves its garden. The run is the dates in a row up to today, or up to yesterday. | `Ledger.note_save`, `run_of` |
+| Each date has the level and the number that are given above. | `level_on`, `number_on`, `the_number_falls_by_one_each_day` |
+| A date comes to count just when a change on that date solves its garden. The run is the dates in a row up to today, or up to yesterday. | `Ledger.note_save`, `run_of` |
 
 **Where the proofs stop.**
 
 - The rules on `Puzzle` are **checked each time one is made**, by `Puzzle.checked`. What's proved is
   that anything which passes keeps them. The setter would panic rather than offer a bad puzzle.
-- They end at the values that the views and the canvas are given. None covers what's drawn, what a
-  click does, or which numbers go into a caption.
-- The rules on progress are about the values that they're given. Storing those, and starting each
-  change from the newest that's stored, are only tested. A browser has no lock on its storage, so if two
-  tabs save within a few milliseconds, one change may be lost.
-- They're about calls that return, so they leave out a panic, or running out of stack or memory.
+- The proofs end at the values that the views and the canvas are given. None covers what's drawn, what
+  a click does, or which numbers go into a caption.
+- Nothing about storage is proved. The rules on progress hold for the notebook, the ledger and the date
+  that a tab has in hand, and not for what a reload finds. A browser has no lock on its storage, so if two
+  tabs save within a few milliseconds, one change may be lost. And once a save has failed, later marks,
+  stars, counted dates, hints and forgettings can be lost too (bugs 1, 3 and 4 in REVIEWS.md).
+- The proofs are about calls that return, so they leave out a panic, or running out of stack or memory.
   `stet prove` assumes nothing of this project's own code. The claims in app.stet rest on Stet's
   experimental model of a page.
 
@@ -175,7 +177,8 @@ These are **only tested**.
 - The book, its box and its pages, and the first screen's lists. With all 3,996 gardens begun, a book
   and the first screen each opened in under 0.15 s when timed by hand.
 - The layout, from a phone of 340 by 640 or 667 by 375 up to a laptop, with a hint showing and at each
-  depth of zoom. A smaller screen may have to be scrolled sideways.
+  depth of zoom. A smaller screen may have to be scrolled sideways. A puzzle's layout is only tested
+  without a touch screen, and with one it doesn't fit a small phone (bug 2 in REVIEWS.md).
 - The canvas, on a few scenes. The tests read back its colors, and the words that it's told to write
   and where: day labels, stops, rulers and lettuces' names. They also find the snail. The shapes of the
   letters have only been looked at.
