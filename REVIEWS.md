@@ -73,3 +73,56 @@ README.md names each of these. I tried them, and each can cost a player somethin
   that, but Forget now asks before it does the same thing.
 - **Damage to the ledger loses every star and the run, for good.** The player is told, and the old text
   is set aside, but the page has no way to get anything back from it.
+
+## 9 January 2027, again, at c445b47
+
+I tried the released page in Chromium, and looked where the review above didn't: the canvas, the
+browser's own failures, larger screens and older pages. I found one new bug, and a further case of bug 2.
+The code hasn't changed since that review, so bugs 1 to 4 are still open, and the numbers go on from them.
+
+These showed nothing wrong:
+
+- The canvas's pixels in the four lessons and 36 gardens, with random crosses, against a separate model
+  of the captions. That's 37,468 squares in 730 views, down to each sighting's last four squares, with the
+  pointer's crumbs and a click to zoom in each view.
+- Eight Fortnights in a row by hints and Next puzzle, past no. 999, with each day's fractions in the replay.
+- Double clicks and double taps on links, Next puzzle, Undo, Hint and the quarters. Also the keys with Caps
+  Lock, and after the button that had the focus is disabled or gone.
+- Real builds from before stars (1c6766f) and before Forget (78716a6), open in tabs beside this one.
+- Storage that's blocked, or cleared under an open tab. Also missing pictures, the server gone in the
+  middle of a puzzle, dark mode, high contrast, larger text, and a processor slowed six times.
+- A Fortnight's hints on ten emulated touch screens, from 412 by 780 to 1024 by 1292. None hid its own day.
+
+### Bugs, worst first
+
+**5. After the browser's graphics restart, the garden is blank, and then a click on it gives the wrong lettuce.**
+
+- *Input:* Open Week no. 12 with the canvas drawn by the GPU, and restart Chromium's GPU process, as a
+  driver's reset does. I sent the DevTools command `Browser.crashGpuProcess` to a headless Chromium that had
+  `--enable-gpu --use-gl=angle --use-angle=swiftshader --enable-unsafe-swiftshader --ignore-gpu-blocklist
+  --enable-gpu-rasterization`. The canvas got `contextlost` and then `contextrestored`. Choose Toad's bed,
+  click its filled squares, and press Write in.
+- *Right:* Once the browser has given the canvas back, the garden is drawn as before. README.md says to click
+  a quarter to zoom in. The bed is in Butterhead's quarter, so day 5 is written in as Butterhead.
+- *Seen:* The picture was plain dark green until I chose the sighting. Then it was drawn at half its width,
+  in the canvas's top left quarter, with no lettuces. The click on the bed zoomed to Romaine, and Write in
+  picked Romaine for day 5. It was still at half size 20 seconds and another sighting later, and nothing
+  told the player what was wrong. A reload mends it.
+
+**Bug 2 also reaches tablets, though mildly.**
+
+- *Input:* Open Stroll no. 2 or Fortnight no. 999 at 834 by 1194, which is an 11-inch iPad held upright,
+  with a touch screen.
+- *Right:* Nothing has to be scrolled sideways, as in bug 2.
+- *Seen:* The page is 841 wide, and the right edges of Hint and the diary are cut off. Every word can still
+  be read. It also overflows at 821 and 840 wide, and fits at 820 and 853, or at 834 with a mouse.
+
+### For the owner to decide
+
+- **The garden is blank while any lettuce's picture is still loading.** With one of the four held up, it
+  was still blank after 20 seconds, with no message. If a picture fails outright, a disc stands in.
+- **A mouse that rests on a cell adds white outlines to a hint's.** In Lesson 1, point at Butterhead on
+  day 3, and press H twice. The card says that the quarters "outlined in white" hold no filled square, but
+  all four are outlined. It names the right lettuces, and a cell that the keys are on adds no outlines.
+- **A hint in a tab from before there were stars is free,** as README.md says. After one in Week no. 1,
+  today's page still said "Star to win". You've settled that, and I'd keep it.
