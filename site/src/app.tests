@@ -1,6 +1,6 @@
-import test_tabs { css }
+import test_tabs { BrowserTab, css }
 import ./catalog { PuzzleId }
-import ./helpers { open_puzzle, pick_all, point_at, row, text_of }
+import ./helpers { open_by_touch, open_puzzle, pick_all, point_at, row, stroll_2, text_of }
 import ./setter { Level }
 import ./wording
 
@@ -11,6 +11,44 @@ test "every screen fits a small phone" {
   tab.resize(340, 640)
   expect not tab.overflows_horizontally(css("html"))
   expect not tab.overflows_horizontally(css(".side"))
+}
+
+fn fits_across(tab: BrowserTab, target: Str, width: Int) -> Bool {
+  tab.bounding_boxes(target).all(box => 0.0 <= box.x and box.x + box.width <= F64(width))
+}
+
+test "on a small touch screen, the tools, a hint and Next puzzle all fit" {
+  set_time_limit(120s)
+  tab = open_by_touch("stroll-2", 340, 640)
+  for tool in ["Pick", "Cross out", "Undo", "Redo", "Start over", "Hint"] {
+    box = tab.bounding_box(tool)
+    expect fits_across(tab, tool, 340) and 0.0 <= box.y <= 640.0 - box.height
+  }
+
+  for _ in 0..2 { tab.tap("Hint") }
+  expect text_of(tab, ".coach p").starts_with("Day 3 can’t be Romaine, Lollo or Butterhead")
+  expect fits_across(tab, css(".coach p"), 340) and fits_across(tab, "Cross out for me", 340)
+  pick_all(tab, stroll_2)
+  expect fits_across(tab, "Next puzzle", 340)
+}
+
+test "on touch phones and tablets, a fortnight fits the width, with or without a hint" {
+  set_time_limit(120s)
+  tab = open_by_touch("fortnight-999", 340, 640)
+  for _ in 0..3 {
+    for (width, height) in [
+      (340, 640), (360, 740), (375, 667), (390, 844), (667, 375), (821, 1180), (834, 1194),
+      (840, 1194),
+    ] {
+      tab.resize(width, height)
+      expect not tab.overflows_horizontally(css("html, .side, .diary"))
+      expect ["Newt’s band on day 14", "Moth’s band on day 14"].all(
+        it => fits_across(tab, it, width)
+      )
+    }
+
+    tab.tap("Hint")
+  }
 }
 
 test "on a phone, the garden stays in view while the last day is marked" {

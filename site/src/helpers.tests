@@ -10,6 +10,16 @@ pub fn open_puzzle(slug: Str) -> BrowserTab {
   tab
 }
 
+// The look gives a touch screen larger words and buttons, so it needs more room than a mouse does.
+pub fn open_by_touch(slug: Str, width: Int, height: Int) -> BrowserTab {
+  tab = open_blank_tab()
+  tab.add_touch_screen()
+  tab.set_reduced_motion(true)
+  tab.resize(width, height)
+  tab.visit("/?puzzle={slug}")
+  tab
+}
+
 // A day's row, from Romaine to Butterhead: O is the day's lettuce, x is crossed out, and . is
 // neither.
 pub fn row(tab: BrowserTab, day: Int) -> Text {
