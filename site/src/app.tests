@@ -51,6 +51,50 @@ test "on touch phones and tablets, a fortnight fits the width, with or without a
   }
 }
 
+// Real devices, and each side of the widths at which the layout changes, upright and sideways.
+const windows: List<(Int, Int)> = [
+  (340, 640), (360, 740), (375, 667), (390, 844), (412, 780), (425, 800), (504, 900), (505, 900),
+  (521, 900), (640, 640), (641, 640), (667, 375), (667, 660), (720, 700), (820, 375), (820, 1180),
+  (821, 375), (821, 1180), (840, 1194), (900, 1200), (1024, 768), (1024, 1366), (1366, 640),
+]
+
+const boxes = "html, header, .heading, .scene, .under-stage, .crumbs, .side, .tools, .diary, .coach"
+
+test "with a finger or a mouse, every screen fits each window, and has controls to suit" {
+  set_time_limit(180s)
+  is_touch = each(true, false)
+  (address, keys, picks): (Str, List<Str>, List<Str>) = each(
+    ("/", [], []),
+    ("/?book=fortnight&page=10", [], []),
+    ("/?puzzle=lesson-1", ["h", "h"], []),
+    ("/?puzzle=fortnight-1", ["h", "b", "b", "q", "q", "q", "q"], []),
+    ("/?puzzle=stroll-2", [], stroll_2),
+  )
+  tab = if is_touch {
+    open_by_touch("fortnight-999", 340, 640)
+  } else {
+    open_puzzle("fortnight-999")
+  }
+
+  tab.click("Day 1, Lollo")
+  tab.visit(address)
+  for key in keys { tab.press(key) }
+  pick_all(tab, picks)
+
+  for (width, height) in windows {
+    tab.resize(width, height)
+    expect not tab.overflows_horizontally(css(boxes))
+    expect fits_across(tab, css("main :is(a, button, input, p, h1)"), width)
+    expect tab.bounding_boxes(css("main :is(a, button)"))
+      .all(it => min(it.width, it.height) >= 24.0)
+    if is_touch and address.contains("puzzle") {
+      expect tab.bounding_boxes(css(".tools button"))
+        .all(it => it.width >= 44.0 and it.height >= 38.0)
+      expect tab.bounding_boxes(css(".diary button")).all(it => min(it.width, it.height) >= 32.0)
+    }
+  }
+}
+
 test "on a phone, the garden stays in view while the last day is marked" {
   tab = open_puzzle("fortnight-1")
   tab.resize(390, 800)
