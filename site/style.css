@@ -22,7 +22,7 @@ h2 { font-family: var(--font-heading) }
   display: grid;
   grid-template-columns:
     minmax(17rem, min(100dvh - var(--around-stage), 50rem))
-    minmax(19rem, 33rem);
+    minmax(19.75rem, 33rem);
   gap: 0.75rem min(2.25rem, 3vw);
   justify-content: center;
   align-items: start;
@@ -48,6 +48,10 @@ h2 { font-family: var(--font-heading) }
 .under-stage b { margin-inline-end: 0.35rem }
 
 .lettuce { width: 1.6rem; height: 1.6rem; flex: none }
+
+@media (max-width: 820px) {
+  .screen { padding-inline: 0.75rem }
+}
 
 @media (max-width: 820px) and (orientation: portrait) {
   .screen { grid-template-columns: minmax(0, 34rem); padding: 0.75rem }

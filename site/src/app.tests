@@ -58,7 +58,7 @@ const windows: List<(Int, Int)> = [
   (821, 375), (821, 1180), (840, 1194), (900, 1200), (1024, 768), (1024, 1366), (1366, 640),
 ]
 
-const boxes = "html, header, .heading, .scene, .under-stage, .crumbs, .side, .tools, .diary, .coach"
+const boxes = "html, header, .heading, .scene, .under-stage, .crumbs, .side, .tools, .tools button, .diary, .coach"
 
 test "with a finger or a mouse, every screen fits each window, and has controls to suit" {
   set_time_limit(180s)
@@ -67,7 +67,8 @@ test "with a finger or a mouse, every screen fits each window, and has controls 
     ("/", [], []),
     ("/?book=fortnight&page=10", [], []),
     ("/?puzzle=lesson-1", ["h", "h"], []),
-    ("/?puzzle=fortnight-1", ["h", "b", "b", "q", "q", "q", "q"], []),
+    ("/?puzzle=fortnight-1", ["b", "b", "q", "q", "q", "q"], []),
+    ("/?puzzle=fortnight-999", ["h", "h"], []),
     ("/?puzzle=stroll-2", [], stroll_2),
   )
   tab = if is_touch {

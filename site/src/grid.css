@@ -14,6 +14,10 @@
 /* The hint's card lies over the foot of the diary, so scrolling to a row leaves room for it. */
 .diary :global(button) { scroll-margin-block-end: 8rem }
 
+@media (pointer: coarse) {
+  .diary :global(button) { scroll-margin-block-end: 8.5rem }
+}
+
 th, td { height: auto; padding: 0; border: 0; background: none; text-align: center; vertical-align: middle }
 thead th { padding: 0.4rem 0 0.3rem; font-size: 0.72rem; vertical-align: bottom }
 tbody th, tbody td { border-top: 1px solid var(--rule) }

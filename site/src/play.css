@@ -1,7 +1,7 @@
 .play { --around-stage: 11.5rem; padding-block: 0.6rem 1.5rem }
 
 header { grid-column: 1 / -1; display: flex; gap: 0.75rem; align-items: center }
-.heading { flex: 1; display: flex; gap: 0 1.25rem; align-items: center; min-width: 0 }
+.heading { flex: 1; display: flex; flex-wrap: wrap; gap: 0 1.25rem; align-items: center; min-width: 0 }
 h1 { font-size: 1.5rem; line-height: 1.2 }
 .tally { margin-inline-start: auto; color: var(--muted-foreground); white-space: nowrap }
 .tally.solved { color: var(--primary-text); font-weight: 700 }
@@ -12,6 +12,20 @@ h1 { font-size: 1.5rem; line-height: 1.2 }
 
 .scene { position: sticky; top: 0.5rem }
 .side { container-type: inline-size }
+
+@container (max-width: 27rem) {
+  .tools { gap: 0 }
+}
+
+/* A finger has larger buttons. Where they're short of room, Pick and Cross out lose their icons. */
+@media (pointer: coarse) {
+  .tools button { flex: none; min-width: 2.75rem }
+
+  @container (max-width: 27rem) {
+    .segmented button { padding-inline: 0.45rem }
+    .segmented :global(svg) { display: none }
+  }
+}
 
 /* Where it's narrow, the star goes under the title, and the header is no taller for it. */
 @media (max-width: 820px) {
@@ -32,4 +46,10 @@ h1 { font-size: 1.5rem; line-height: 1.2 }
   .side { align-content: start; gap: 0.4rem; max-height: 100%; padding-block-end: 0.5rem; overflow-y: auto; scroll-padding-block-start: 2.5rem }
   .tools { position: sticky; top: 0; z-index: 2; gap: 0; padding-block-end: 2px; background: var(--paper) }
   .advice { padding: 0.5rem 0.7rem; font-size: 0.85rem }
+}
+
+/* A finger's buttons are taller too, so the caption keeps to one line, to leave a row above a hint. */
+@media (max-width: 820px) and (orientation: portrait) and (pointer: coarse) {
+  .scene :global(.caption b) { font-size: min(1.05rem, 4.7cqw) }
+  .side { scroll-padding-block-start: 3rem }
 }

@@ -1,6 +1,6 @@
 import browser
 import test_tabs { css }
-import ./helpers { color_at, long_trail, open_puzzle, pick_all, text_of }
+import ./helpers { color_at, long_trail, open_by_touch, open_puzzle, pick_all, text_of }
 import ./paint/lettering { Lettering, Words }
 
 shared type Reader { written: List<Words> = [] }
@@ -121,7 +121,12 @@ test "on any screen, the snail's fractions stay on the hedge, between the lettuc
     (long_trail, "873/20480 east, 6467/10240 north"),
     (["Iceberg"; 14], "81917/81920 east, 20479/20480 north"),
   )
-  tab = open_puzzle("fortnight-999")
+  tab = if each(false, true) {
+    open_by_touch("fortnight-999", 340, 640)
+  } else {
+    open_puzzle("fortnight-999")
+  }
+
   pick_all(tab, trail)
   tab.click("Moth’s band on day 14")
   [west, east] = Lettering.written.filter(it => it.at.y < 20.0) else panic("two names")
