@@ -1,9 +1,12 @@
-import test_tabs { css, wait }
-import ./helpers { behind_its_back, diary, forget_garden, open_puzzle, pick_all, row, text_of }
+import test_tabs { BrowserTab, css, wait }
+import ./helpers {
+  behind_its_back, diary, forget_garden, open_puzzle, pick_all, row, stroll_2, text_of,
+}
 
 with test_tabs
 
 const unreadable = "Your saved progress couldn’t be read, so some or all of it is missing."
+const notice = "Your changes couldn't be saved on this device."
 
 test "each puzzle keeps its own diary, through a reload" {
   tab = open_puzzle("lesson-1")
@@ -102,7 +105,7 @@ test "marks that couldn't be saved are kept, and saved once there's room" {
   tab.click("Day 1, Lollo")
   tab.set_storage_full(true)
   for cell in ["Day 1, Romaine", "Day 2, Lollo", "Day 2, Iceberg"] { tab.click(cell) }
-  expect tab.is_visible("Your changes couldn't be saved on this device.")
+  expect tab.is_visible(notice)
   tab.set_storage_full(false)
   tab.click("Day 3, Lollo")
   tab.reload()
@@ -230,4 +233,52 @@ test "a fresh attempt that couldn't be saved outlasts the forgetting of another 
   first.set_storage_full(false)
   forget_garden(second, "Stroll no. 2")
   expect diary(first, 2) == ["....", "..O."]
+}
+
+// These go by links, since `visit` would load the page again and lose what isn't saved.
+fn go_to_lesson_1(tab: BrowserTab) {
+  tab.click("All gardens")
+  tab.click(css(".lessons a:first-child"))
+}
+
+fn go_and_forget(tab: BrowserTab, title: Str) {
+  tab.click("All gardens")
+  forget_garden(tab, title)
+}
+
+test "after a failed save and another tab's save, a tab's later work is all kept" {
+  set_time_limit(120s)
+  tab = open_puzzle("week-12")
+  pick_all(tab, ["Romaine", "Iceberg", "Butterhead"])
+  tab.visit("/?puzzle=stroll-2")
+  tab.set_storage_full(true)
+  for button in ["Day 1, Butterhead", "Dismiss"] { tab.click(button) }
+  tab.set_storage_full(false)
+  second = open_puzzle("stroll-1")
+  second.click("Day 1, Lollo")
+  second.close()
+
+  for day in 2..=5 { tab.click("Day {day}, {stroll_2[day - 1]}") }
+  go_and_forget(tab, "Week no. 12")
+  expect not tab.is_visible(notice)
+  tab.reload()
+  expect text_of(tab, ".carry-on a") == "Stroll no. 1 1 of 5"
+  tab.visit("/?book=stroll")
+  expect tab.is_visible("Stroll no. 2: Starred")
+  tab.visit("/?book=week")
+  expect tab.is_visible("Week no. 12: New")
+}
+
+test "each change that can't be saved brings the notice back, and it goes once all are saved" {
+  tab = open_puzzle("stroll-2")
+  tab.set_storage_full(true)
+  for button in ["Day 1, Butterhead", "Dismiss"] { tab.click(button) }
+  expect not tab.is_visible(notice)
+  tab.click("Day 2, Iceberg")
+  expect tab.is_visible(notice)
+  tab.set_storage_full(false)
+  tab.click("Day 3, Iceberg")
+  expect not tab.is_visible(notice)
+  tab.reload()
+  expect diary(tab, 3) == ["...O", ".O..", ".O.."]
 }
