@@ -1,5 +1,6 @@
 // What the page tests share.
 import test_tabs { BrowserTab, TestColor, css, open_blank_tab }
+import ./catalog { PuzzleId }
 
 // With reduced motion, the canvas shows where each animation ends, and needs no frames to get
 // there.
@@ -84,6 +85,11 @@ pub fn point_at(tab: BrowserTab, east: F64, north: F64) {
 pub fn counts_in_book(tab: BrowserTab, level: Str) -> Text {
   tab.visit("/?book={level}")
   text_of(tab, ".counts li")
+}
+
+pub fn answer_to(slug: Str) -> List<Str> {
+  id = PuzzleId.parse(slug) else panic("no such puzzle")
+  id.puzzle().answer.map(lettuce => lettuce.title)
 }
 
 pub const stroll_1: [Str; 5] = ["Butterhead", "Iceberg", "Romaine", "Iceberg", "Iceberg"]

@@ -1,6 +1,6 @@
 import test_tabs { BrowserTab, css, wait }
 import ./helpers {
-  behind_its_back, diary, forget_garden, open_puzzle, pick_all, row, stroll_2, text_of,
+  answer_to, behind_its_back, diary, forget_garden, open_puzzle, pick_all, row, stroll_2, text_of,
 }
 
 with test_tabs
@@ -281,4 +281,54 @@ test "each change that can't be saved brings the notice back, and it goes once a
   expect not tab.is_visible(notice)
   tab.reload()
   expect diary(tab, 3) == ["...O", ".O..", ".O.."]
+}
+
+// This is the garden of Monday 1 March 2027, when the tests' clock starts.
+const stroll_940: [Str; 5] = ["Lollo", "Butterhead", "Iceberg", "Iceberg", "Iceberg"]
+
+test "a solve that couldn't be saved is saved by a later forgetting, with its star and its date" {
+  set_time_limit(120s)
+  tab = open_puzzle("week-12")
+  tab.click("Day 1, Romaine")
+  tab.visit("/?puzzle=stroll-940")
+  tab.set_storage_full(true)
+  pick_all(tab, stroll_940)
+  tab.set_storage_full(false)
+  go_and_forget(tab, "Week no. 12")
+  tab.reload()
+  expect text_of(tab, ".today .state, .run b") == "Stroll no. 940 Starred | Run: 1 day"
+  expect not tab.is_visible("Carry on")
+}
+
+test "a solve that's saved on the next day, from a lesson, counts for the day that it was made" {
+  set_time_limit(120s)
+  tab = open_puzzle("stroll-940")
+  tab.set_storage_full(true)
+  pick_all(tab, stroll_940)
+  wait(24h)
+  tab.set_storage_full(false)
+  go_to_lesson_1(tab)
+  tab.click(each("Day 1, Iceberg", "Hint"))
+  tab.visit("/?book=stroll&page=10")
+  expect tab.is_visible("Stroll no. 940: Starred")
+  tab.visit("/")
+  expect text_of(tab, ".today .state, .run b") == "Stroll no. 939 New | Run: 1 day"
+  tab.click(css(".today a"))
+  pick_all(tab, answer_to("stroll-939"))
+  tab.click("All gardens")
+  expect text_of(tab, ".run b") == "Run: 2 days"
+}
+
+test "a hint that couldn't be saved is saved by forgetting its garden" {
+  set_time_limit(120s)
+  tab = open_puzzle("stroll-2")
+  tab.click("Day 1, Lollo")
+  tab.set_storage_full(true)
+  tab.click("Hint")
+  tab.set_storage_full(false)
+  go_and_forget(tab, "Stroll no. 2")
+  tab.visit("/?puzzle=stroll-2")
+  expect diary(tab, 5) == ["...."; 5] and text_of(tab, ".star") == "Star lost"
+  pick_all(tab, stroll_2)
+  expect text_of(tab, ".tally") == "Solved" and text_of(tab, ".star") == "Star lost"
 }

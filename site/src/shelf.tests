@@ -1,9 +1,8 @@
 import json
 import test_tabs { BrowserTab, css, open_blank_tab, wait }
-import ./catalog { PuzzleId }
 import ./helpers {
-  behind_its_back, counts_in_book, diary, forget_garden, ledger_key, notebook_key, open_puzzle,
-  pick_all, row, stroll_1, stroll_2, text_of,
+  answer_to, behind_its_back, counts_in_book, diary, forget_garden, ledger_key, notebook_key,
+  open_puzzle, pick_all, row, stroll_1, stroll_2, text_of,
 }
 
 with test_tabs
@@ -109,11 +108,6 @@ test "today's garden is the ordinary one, and shows its state" {
   tab.click("Day 1, Lollo")
   tab.click("All gardens")
   expect text_of(tab, ".today .state") == "Stroll no. 940 Begun, 1 of 5"
-}
-
-fn answer_to(slug: Str) -> List<Str> {
-  id = PuzzleId.parse(slug) else panic("no such puzzle")
-  id.puzzle().answer.map(lettuce => lettuce.title)
 }
 
 fn solve(tab: BrowserTab, slug: Str) {
