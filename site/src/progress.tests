@@ -1,3 +1,4 @@
+import random
 import test_tabs { BrowserTab, css, wait }
 import ./helpers {
   answer_to, behind_its_back, diary, forget_garden, open_puzzle, pick_all, row, stroll_2, text_of,
@@ -331,4 +332,123 @@ test "a hint that couldn't be saved is saved by forgetting its garden" {
   expect diary(tab, 5) == ["...."; 5] and text_of(tab, ".star") == "Star lost"
   pick_all(tab, stroll_2)
   expect text_of(tab, ".tally") == "Solved" and text_of(tab, ".star") == "Star lost"
+}
+
+type Move = mark | solve | hint | forget
+
+const story_slugs: [Str; 3] = ["stroll-940", "stroll-1", "lesson-1"]
+
+// From the first screen.
+fn go_to(tab: BrowserTab, slug: Str) {
+  if slug == "stroll-1" { tab.click("Stroll book") }
+  tab.click(css(if slug == "stroll-940" { ".today a" } else { "a[href='?puzzle={slug}']" }))
+}
+
+// Makes a move from the first screen, and goes back there. It's false if the page doesn't offer it.
+fn try_move(tab: BrowserTab, move: Move, slug: Str, day: Int) -> Bool {
+  if move == :forget {
+    if tab.count(css("#forget-{slug}")) == 0 { return false }
+    tab.click(css("#forget-{slug}"))
+    tab.click(css("dialog button", text: "Forget"))
+    return true
+  }
+
+  go_to(tab, slug)
+  is_offered = text_of(tab, ".tally") != "Solved"
+  match move {
+    _ if not is_offered => {}
+    :mark => tab.press_in("Day {day}, Romaine", "x")
+    :hint => tab.press("h")
+    else => for i, title in answer_to(slug) {
+      cell = "Day {i + 1}, {title}"
+      if tab.attribute(cell, "aria-pressed") != "true" { tab.press_in(cell, "enter") }
+    }
+  }
+
+  tab.click("All gardens")
+  is_offered
+}
+
+// All the progress that a tab shows.
+fn survey(tab: BrowserTab) -> List<Text> {
+  var shown: List<Text> = [text_of(tab, ".today, .carry-on, .lessons, .levels")]
+  for slug in story_slugs {
+    go_to(tab, slug)
+    shown.push("{text_of(tab, ".heading")} {diary(tab, 3).join(" ")}")
+    tab.click("All gardens")
+  }
+
+  shown
+}
+
+test "whatever two tabs do as storage fills and empties, a reload finds all that they showed" {
+  set_time_limit(240s)
+  var rng = random.new(each(0..8))
+  tabs = [open_puzzle(""), open_puzzle("")]
+  var solved = Set<Text>(), hinted = Set<Text>()
+  for _ in 0..12 {
+    (tab, is_full) = (tabs[rng.below(2)], rng.chance(0.6))
+    (move, slug) = (Move.all[rng.below(5) % 4], story_slugs[rng.below(3)])
+    tab.set_storage_full(is_full)
+    if not try_move(tab, move, slug, rng.between(1, 3)) { continue }
+
+    // A second hint has nothing new to save, nor has a cross that takes an unsaved one back.
+    if not is_full or move is :solve | :forget { expect tab.is_visible(notice) == is_full }
+    if tab.is_visible(notice) { tab.click("Dismiss") }
+    if move == :solve { solved.add(slug) }
+    if move == :hint { hinted.add(slug) }
+  }
+
+  for tab in tabs {
+    tab.set_storage_full(false)
+    tab.click(css(".lessons a:last-child"))
+    for button in [if rng.chance(0.5) { "Hint" } else { "Day 1, Lollo" }, "All gardens"] {
+      tab.click(button)
+    }
+
+    expect not tab.is_visible(notice)
+  }
+
+  found = survey(open_puzzle(""))
+  for tab in tabs { expect survey(tab) == found }
+  expect found[0].contains("Run: 1 day") == solved.has("stroll-940")
+  for i, slug in story_slugs[..2] {
+    expect found[i + 1].contains("Star to win") == not (solved.has(slug) or hinted.has(slug))
+    if not hinted.has(slug) { expect found[i + 1].contains("Star won") == solved.has(slug) }
+  }
+}
+
+// These fill the browser's real storage, where one value may fit although another doesn't.
+const capacity = 5 * 1024 * 1024
+
+test "however little room there is, a garden's first mark doesn't cost its star" {
+  set_time_limit(120s)
+  tab = open_puzzle("stroll-2")
+  tab.store(:local, "a", "x".repeat(capacity - each(100, 200, 300, 400, 600)))
+  tab.click("Day 1, Lollo")
+  is_saved = not tab.is_visible(notice)
+  tab.reload()
+  expect text_of(tab, ".star") == "Star to win. Hint will cost it."
+  expect (row(tab, 1) == "..O.") == is_saved
+}
+
+test "as room is made bit by bit, a solve is never saved without its star and its date" {
+  set_time_limit(240s)
+  (tab, watcher) = (open_puzzle("stroll-940"), open_puzzle(""))
+  var spare = 2000
+  tab.store(:local, "a", "x".repeat(capacity - spare - 2))
+  tab.store(:local, "b", "x".repeat(spare))
+  pick_all(tab, stroll_940)
+  expect tab.is_visible(notice)
+
+  while tab.is_visible(notice) {
+    spare -= 20
+    tab.store(:local, "b", "x".repeat(spare))
+    tab.press_in("Day 1, Romaine", "x")
+    expect text_of(watcher, ".today .state, .run b") is "Stroll no. 940 New | Run: 0 days"
+      | "Stroll no. 940 Starred | Run: 1 day"
+  }
+
+  tab.reload()
+  expect text_of(tab, ".tally, .star") == "Solved | Star won"
 }
