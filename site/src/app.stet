@@ -46,6 +46,20 @@ task report_damage {
   )
 }
 
+// It comes back with each save that fails, and goes with the first that works.
+task report_unsaved {
+  run while not progress.is_saved
+  restart on progress.failed_saves
+
+  is_asked = await toasts.show_with_button(
+    "Your changes couldn't be saved on this device.",
+    "Try again",
+    kind: :error,
+    duration: 0s,
+  )
+  if is_asked { progress.try_again() }
+}
+
 view Page() {
   if PuzzleId.parse(@slug) is some(id) {
     <Play key={@slug} id={id}/>

@@ -4,7 +4,7 @@ import json { Json }
 import time { Date }
 import ./catalog { PuzzleId }
 import ./daily { level_on, number_on }
-import ./notebook { Past, Save }
+import ./notebook { Notebook, Past, Save }
 
 pub type Star = to_win | lost | won
 
@@ -46,6 +46,8 @@ pub fn Ledger.star_of(self, id: PuzzleId, past: Past) -> Star? {
 
 // It's 0 for a garden that hasn't been changed since there was a ledger.
 pub fn Ledger.turn_of(self, id: PuzzleId) -> Int { @turns.get(id.slug()) else 0 }
+
+fn Ledger.latest_turn(self) -> Int { @turns.values().max() else 0 }
 
 pub fn Ledger.note_hint(edit self, id: PuzzleId) {
   claim @turns == old @turns and @dates == old @dates
@@ -98,6 +100,26 @@ pub fn Ledger.note_save(edit self, id: PuzzleId, save: Save, today: Date) {
     @dates.add(today.day_number())
   }
 
-  if save.outcome != :unchanged { @turns[id.slug()] = (@turns.values().max() else 0) + 1 }
+  if save.outcome != :unchanged { @turns[id.slug()] = @latest_turn() + 1 }
   @stars[id.slug()] = if star == :to_win and save.outcome == :solving { :won } else { star }
+}
+
+// A tab has made `late` of the ledger that it `saw`. This one has been saved since, with
+// `notebook`.
+pub fn Ledger.add_late(edit self, saw: Ledger, late: Ledger, notebook: Notebook) {
+  for slug, star in late.stars {
+    standing = star_for(@stars.get(slug), notebook.past_at(slug))
+    @stars[slug] = if standing == :to_win { star } else { standing }
+  }
+
+  for date in late.dates { @dates.add(date) }
+
+  // A tab looks at what's saved before each change, so the turns that it hasn't seen came later.
+  lead = max(late.latest_turn() - saw.latest_turn(), 0)
+  var turns = late.turns
+  for slug, turn in @turns {
+    if saw.turns.get(slug) != turn { turns[slug] = turn + lead }
+  }
+
+  @turns = turns
 }

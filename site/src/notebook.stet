@@ -43,7 +43,10 @@ pub fn Notebook.past_of(self, id: PuzzleId) -> Past {
   claim (result == :solved) == @solved.has(id.slug())
   claim (result == :unplayed) == not (@solved.has(id.slug()) or @diaries.has(id.slug()))
 
-  slug = id.slug()
+  @past_at(id.slug())
+}
+
+pub fn Notebook.past_at(self, slug: Str) -> Past {
   if @solved.has(slug) { :solved } else if @diaries.has(slug) { :played } else { :unplayed }
 }
 
@@ -104,3 +107,7 @@ pub fn Notebook.write(edit self, id: PuzzleId, puzzle: Puzzle, saw: Diary, edite
   @diaries[id.slug()] = diary
   Save { past, outcome }
 }
+
+// These two are for work that's saved late, which has been through `write` or `forget` already.
+pub fn Notebook.put(edit self, slug: Str, diary: Diary) { @diaries[slug] = diary }
+pub fn Notebook.add_solve(edit self, slug: Str) { @solved.add(slug) }

@@ -1,5 +1,5 @@
 // What the browser remembers: the notebook, the ledger and the forgettings. Each change is made to
-// the newest saved value, and not to this tab's, which may be behind.
+// the newest saved values, and not to this tab's, which may be behind.
 import json { Json }
 import locale
 import storage
@@ -7,6 +7,7 @@ import time { Date }
 import ./catalog { Lesson, Number, PuzzleId }
 import ./daily
 import ./diary { Diary }
+import ./draft { Draft, Forgettings, Papers }
 import ./garden { Day }
 import ./ledger { Ledger, Star }
 import ./notebook { Notebook }
@@ -14,27 +15,81 @@ import ./puzzle { Puzzle }
 import ./setter { Level }
 import ./states { Begun, State }
 
-// How many times each garden has been forgotten, by its slug. A blank diary doesn't tell another
-// tab that. It's saved apart, or a tab that runs an older page would drop it.
-data Forgettings { times: Map<Text, Int> = Map() }
+const notebook_key = "halfway-to-the-lettuce"
+const ledger_key = "halfway-to-the-lettuce-ledger"
+const forgettings_key = "halfway-to-the-lettuce-forgettings"
 
-Forgettings is Json
+// A slot's own notice would stay away once it was dismissed, so the page gives one for all three.
+live notebook = storage.slot(notebook_key, Notebook(), shows_notice: false)
+live ledger = storage.slot(ledger_key, Ledger(), shows_notice: false)
+live forgettings = storage.slot(forgettings_key, Forgettings {}, shows_notice: false)
 
-live notebook = storage.slot("halfway-to-the-lettuce", Notebook())
-live ledger = storage.slot("halfway-to-the-lettuce-ledger", Ledger())
-live forgettings = storage.slot("halfway-to-the-lettuce-forgettings", Forgettings {})
+// It's there from a save that fails until one that works.
+var unsaved: Draft? = none
+
+live shown = @unsaved?.shown
+  else Papers { notebook: @notebook.value, ledger: @ledger.value, forgettings: @forgettings.value }
+
+pub live is_saved = @unsaved is none
+pub var failed_saves = 0
 
 // A save has set aside text that it couldn't read.
 var has_set_aside = false
 
 pub live is_unreadable = @has_set_aside or @notebook.is_unreadable or @ledger.is_unreadable
 
+// The other two keys begin with the notebook's.
+live other_tabs = storage.watch(notebook_key, on.outside_change: if not @is_saved { catch_up() })
+
 // A tab that's behind may not have heard of a forgetting, or of damage that its save would hide.
 fn catch_up() {
-  @notebook.read_again()
-  @ledger.read_again()
-  @forgettings.read_again()
-  @has_set_aside = @is_unreadable
+  found = (
+    newest(@notebook, notebook_key, Notebook()),
+    newest(@ledger, ledger_key, Ledger()),
+    newest(@forgettings, forgettings_key, Forgettings {}),
+  )
+  @has_set_aside = @is_unreadable or found.0 is none or found.1 is none
+
+  draft = @unsaved else return
+  papers = Papers {
+    notebook: found.0 else draft.saved.notebook,
+    ledger: found.1 else draft.saved.ledger,
+    forgettings: found.2 else draft.saved.forgettings,
+  }
+
+  if papers != draft.saved { @unsaved = draft.after(papers, today()) }
+}
+
+// A slot whose save has failed holds on to that value, so then the text is read without it. This is
+// none if that text is damaged.
+fn newest<T: Json + Copy + Owned>(slot: storage.slot<T>, key: Str, default: T) -> T? {
+  slot.read_again()
+  if not slot.has_failed { return slot.value }
+  json.try_decode<T>(Storage.get(:local, key) else return default)
+}
+
+// Every change goes through here, and saves all that earlier ones couldn't.
+fn change<R: Owned>(make_change: fn(edit Draft) -> R) -> R {
+  catch_up()
+  var draft = @unsaved else Draft(@shown)
+  result = make_change(edit draft)
+
+  // There may be room for only some. The notebook goes last, since a diary that's saved without the
+  // ledger costs its star, and one that's wiped without the count could be filled in again.
+  is_kept = put(@ledger, edit draft.saved.ledger, draft.shown.ledger)
+    and put(@forgettings, edit draft.saved.forgettings, draft.shown.forgettings)
+    and put(@notebook, edit draft.saved.notebook, draft.shown.notebook)
+  if not is_kept { @failed_saves += 1 }
+  @unsaved = if is_kept { none } else { draft }
+  result
+}
+
+// Brings one saved value up to date, and gives false if it can't.
+fn put<T: Json + Copy + Owned + Equal>(slot: storage.slot<T>, edit saved: T, wanted: T) -> Bool {
+  if wanted != saved or slot.has_failed { slot.set(wanted) }
+  if slot.has_failed { return false }
+  saved = wanted
+  true
 }
 
 // By the player's own calendar.
@@ -42,75 +97,49 @@ pub fn today() -> Date {
   locale.local_date(Clock.now()) else panic("the browser knows its own time zone")
 }
 
-pub fn diary_of(id: PuzzleId, days: Day) -> Diary { @notebook.value.diary_of(id, days) }
+pub fn diary_of(id: PuzzleId, days: Day) -> Diary { @shown.notebook.diary_of(id, days) }
 
 pub fn is_passed_over(id: PuzzleId, days: Day) -> Bool {
-  @notebook.value.diaries.get(id.slug()) is some(diary) and diary.entries.size != days
+  @shown.notebook.diaries.get(id.slug()) is some(diary) and diary.entries.size != days
 }
 
 // `edited` is what this tab has made of the diary that it `saw`.
 pub fn save(id: PuzzleId, puzzle: Puzzle, saw: Diary, edited: Diary) {
-  catch_up()
-  date = today()
-  saved = @notebook.change(it => it.write(id, puzzle, saw, edited))
-  if id is :garden(_, _) { @ledger.change(it => it.note_save(id, saved, date)) }
+  change(it => it.write(id, puzzle, saw, edited, today()))
 }
 
-// The garden is given a diary too, so that its star stays lost even if the ledger is damaged.
-pub fn note_hint(id: PuzzleId, days: Day) {
-  if id is :lesson(_) { return }
-  catch_up()
-  @ledger.change(it => it.note_hint(id))
-  @notebook.change(it => it.open(id, days))
+pub fn note_hint(id: PuzzleId, days: Day) { change(it => it.note_hint(id, days)) }
+
+// It's false if another tab has solved the garden, which is then kept.
+pub fn forget(id: PuzzleId) -> Bool { change(it => it.forget(id)) }
+
+pub fn try_again() {
+  change(_ => {})
 }
 
-// It's false if another tab has solved the garden, which is then kept. The ledger is left as it is,
-// so a star that's lost stays lost.
-pub fn forget(id: PuzzleId) -> Bool {
-  catch_up()
-  if not @notebook.change(it => it.forget(id)) { return false }
-  @forgettings.change(it => it.times.get_or_insert(id.slug(), 0) += 1)
-  true
-}
-
-pub fn times_forgotten(id: PuzzleId) -> Int { @forgettings.value.times.get(id.slug()) else 0 }
+pub fn times_forgotten(id: PuzzleId) -> Int { @shown.forgettings.of(id.slug()) }
 
 // Catches up, and says whether the garden had been forgotten without this tab's hearing.
 pub fn missed_forgetting(id: PuzzleId) -> Bool {
-  heard = times_forgotten(id)
-  @forgettings.read_again()
-  if times_forgotten(id) == heard { return false }
+  heard = (@unsaved?.saved.forgettings else @forgettings.value).of(id.slug())
+  found = newest(@forgettings, forgettings_key, Forgettings {}) else return false
+  if found.of(id.slug()) == heard { return false }
   catch_up()
   true
 }
 
-var followed = @forgettings.value.times
+pub fn star_of(id: PuzzleId) -> Star? { @shown.ledger.star_of(id, @shown.notebook.past_of(id)) }
 
-// A tab that couldn't save keeps its own notebook, and no longer takes in the other tabs'.
-task forget_unsaved_marks {
-  restart on @forgettings.value.times
-
-  for slug, times in @forgettings.value.times {
-    if not @notebook.has_failed or @followed.get(slug) == times { continue }
-    id = PuzzleId.parse(slug) else continue
-    _ = @notebook.change(it => it.forget(id))
-  }
-
-  @followed = @forgettings.value.times
-}
-
-pub fn star_of(id: PuzzleId) -> Star? { @ledger.value.star_of(id, @notebook.value.past_of(id)) }
-
-pub fn is_solved(lesson: Lesson) -> Bool { @notebook.value.past_of(:lesson(lesson)) == :solved }
+pub fn is_solved(lesson: Lesson) -> Bool { @shown.notebook.past_of(:lesson(lesson)) == :solved }
 
 pub fn state_of(level: Level, number: Number) -> State {
-  states.state_of(@notebook.value, @ledger.value, level, number)
+  states.state_of(@shown.notebook, @shown.ledger, level, number)
 }
 
 pub fn states_of(level: Level) -> List<State> {
-  states.states_of(@notebook.value, @ledger.value, level)
+  states.states_of(@shown.notebook, @shown.ledger, level)
 }
 
-pub fn carry_on() -> List<Begun> { states.carry_on(@notebook.value, @ledger.value) }
+pub fn carry_on() -> List<Begun> { states.carry_on(@shown.notebook, @shown.ledger) }
 
-pub fn run_on(date: Date) -> Int { daily.run_of(@ledger.value.dates, date.day_number()) }
+pub fn run_on(date: Date) -> Int { daily.run_of(@shown.ledger.dates, date.day_number()) }

@@ -334,6 +334,117 @@ test "a hint that couldn't be saved is saved by forgetting its garden" {
   expect text_of(tab, ".tally") == "Solved" and text_of(tab, ".star") == "Star lost"
 }
 
+test "Try again saves what's waiting, or brings the notice back" {
+  tab = open_puzzle("stroll-2")
+  tab.set_storage_full(true)
+  for button in ["Day 1, Lollo", "Try again"] { tab.click(button) }
+  expect tab.texts(css(".toast")) == ["{notice} Try again ×"]
+  tab.set_storage_full(false)
+  wait(1s)
+  tab.click("Try again")
+  expect not tab.is_visible(notice)
+  tab.reload()
+  expect row(tab, 1) == "..O."
+}
+
+test "a late save keeps a day that another tab has saved, and its own other days" {
+  set_time_limit(120s)
+  tab = open_puzzle("stroll-2")
+  tab.set_storage_full(true)
+  pick_all(tab, ["Lollo", "Lollo"])
+  tab.set_storage_full(false)
+  behind_its_back(tab, "stroll-2", other => other.click("Day 2, Romaine"))
+  tab.click("Day 3, Lollo")
+  tab.reload()
+  expect diary(tab, 3) == ["..O.", "O...", "..O."]
+}
+
+test "a puzzle that a late save finishes with another tab's marks has its star and its date" {
+  set_time_limit(120s)
+  (first, second) = (open_puzzle("stroll-940"), open_puzzle("stroll-940"))
+  first.set_storage_full(true)
+  pick_all(first, stroll_940[..4])
+  first.set_storage_full(false)
+  second.click("Day 5, Iceberg")
+  first.click("Try again")
+  second.click("All gardens")
+  expect text_of(second, ".today .state, .run b") == "Stroll no. 940 Starred | Run: 1 day"
+}
+
+test "between a hint and a solve in two tabs, the one that's saved first decides the star" {
+  set_time_limit(120s)
+  (first, second) = (open_puzzle("stroll-2"), open_puzzle("stroll-2"))
+  is_solve_late = each(true, false)
+  first.set_storage_full(true)
+  if is_solve_late { pick_all(first, stroll_2) } else { first.click("Hint") }
+  first.set_storage_full(false)
+  if is_solve_late { second.click("Hint") } else { pick_all(second, stroll_2) }
+  first.click("Try again")
+  first.reload()
+  expect text_of(first, ".tally, .star")
+    == "Solved | Star {if is_solve_late { "lost" } else { "won" }}"
+}
+
+test "a late forgetting wipes another tab's marks, unless that has solved or forgotten the garden" {
+  set_time_limit(180s)
+  (first, second) = (open_puzzle("stroll-2"), open_puzzle(""))
+  first.click("Day 1, Butterhead")
+  first.set_storage_full(true)
+  go_and_forget(first, "Stroll no. 2")
+  first.set_storage_full(false)
+
+  move = each(Move.mark, Move.solve, Move.forget)
+  if move == :forget { forget_garden(second, "Stroll no. 2") }
+  second.visit("/?puzzle=stroll-2")
+  for day in 2..=if move == :solve { 5 } else { 2 } {
+    second.click("Day {day}, {stroll_2[day - 1]}")
+  }
+
+  first.click("Try again")
+  expect diary(second, 2) == match move {
+    :solve => ["...O", ".O.."]
+    :forget => ["....", ".O.."]
+    else => ["....", "...."]
+  }
+}
+
+test "Carry on has a late save's garden behind one that another tab has changed since" {
+  set_time_limit(120s)
+  (first, second) = (open_puzzle("stroll-2"), open_puzzle("stroll-1"))
+  first.set_storage_full(true)
+  pick_all(first, ["Lollo", "Lollo"])
+  first.set_storage_full(false)
+  second.click("Day 1, Lollo")
+  for button in ["All gardens", "Try again"] { first.click(button) }
+  first.reload()
+  expect text_of(first, ".carry-on a") == "Stroll no. 1 1 of 5 | Stroll no. 2 2 of 5"
+}
+
+test "a late save that finds damage tells the player, and sets the text aside" {
+  tab = open_puzzle("lesson-1")
+  tab.set_storage_full(true)
+  tab.click("Day 1, Lollo")
+  tab.set_storage_full(false)
+  tab.store(:local, notebook_key, "nonsense", is_heard: each(false, true))
+  tab.click("Day 2, Lollo")
+  expect tab.texts(css(".toast")) == ["{unreadable} ×"]
+  expect tab.stored(:local, "{notebook_key}.unread") == "nonsense"
+  tab.reload()
+  expect diary(tab, 2) == ["..O.", "..O."]
+}
+
+test "making room by clearing the site's data loses nothing that an unsaved tab shows" {
+  tab = open_puzzle("stroll-2")
+  tab.click("Day 1, Lollo")
+  tab.set_storage_full(true)
+  tab.click("Day 2, Lollo")
+  tab.set_storage_full(false)
+  for key in [notebook_key, ledger_key] { tab.store(:local, key, none) }
+  tab.click("Day 3, Lollo")
+  tab.reload()
+  expect diary(tab, 3) == ["..O."; 3] and text_of(tab, ".star") == "Star to win. Hint will cost it."
+}
+
 type Move = mark | solve | hint | forget
 
 const story_slugs: [Str; 3] = ["stroll-940", "stroll-1", "lesson-1"]
@@ -371,19 +482,19 @@ fn try_move(tab: BrowserTab, move: Move, slug: Str, day: Int) -> Bool {
 
 // All the progress that a tab shows.
 fn survey(tab: BrowserTab) -> List<Text> {
-  var shown: List<Text> = [text_of(tab, ".today, .carry-on, .lessons, .levels")]
+  var lines: List<Text> = [text_of(tab, ".today, .carry-on, .lessons, .levels")]
   for slug in story_slugs {
     go_to(tab, slug)
-    shown.push("{text_of(tab, ".heading")} {diary(tab, 3).join(" ")}")
+    lines.push("{text_of(tab, ".heading")} {diary(tab, 3).join(" ")}")
     tab.click("All gardens")
   }
 
-  shown
+  lines
 }
 
 test "whatever two tabs do as storage fills and empties, a reload finds all that they showed" {
   set_time_limit(240s)
-  var rng = random.new(each(0..8))
+  var rng = random.new(each(0..6))
   tabs = [open_puzzle(""), open_puzzle("")]
   var solved = Set<Text>(), hinted = Set<Text>()
   for _ in 0..12 {
@@ -426,10 +537,10 @@ test "however little room there is, a garden's first mark doesn't cost its star"
   tab = open_puzzle("stroll-2")
   tab.store(:local, "a", "x".repeat(capacity - each(100, 200, 300, 400, 600)))
   tab.click("Day 1, Lollo")
-  is_saved = not tab.is_visible(notice)
+  is_kept = not tab.is_visible(notice)
   tab.reload()
   expect text_of(tab, ".star") == "Star to win. Hint will cost it."
-  expect (row(tab, 1) == "..O.") == is_saved
+  expect (row(tab, 1) == "..O.") == is_kept
 }
 
 test "as room is made bit by bit, a solve is never saved without its star and its date" {

@@ -1,0 +1,114 @@
+// A tab's progress while some of it isn't saved, and how that's joined to what other tabs save.
+import json { Json }
+import time { Date }
+import ./catalog { PuzzleId }
+import ./diary { Diary, Entry }
+import ./garden { Day }
+import ./judge
+import ./ledger { Ledger }
+import ./notebook { Notebook, Save }
+import ./puzzle { Puzzle }
+
+// How many times each garden has been forgotten, by its slug. A blank diary doesn't tell another
+// tab that. It's saved apart, or a tab that runs an older page would drop it.
+pub data Forgettings { times: Map<Text, Int> = Map() }
+
+pub Forgettings is Json
+
+pub fn Forgettings.of(self, slug: Str) -> Int { @times.get(slug) else 0 }
+
+// The three values that the browser keeps.
+pub data Papers { notebook: Notebook, ledger: Ledger, forgettings: Forgettings }
+
+// `shown` is what the tab has made of the papers that it last knew to be `saved`. On the way, it
+// wiped the diaries of the gardens in `forgotten`.
+pub data Draft { saved: Papers, shown: Papers, forgotten: Set<Text> = Set() }
+
+pub fn Draft.new(saved: Papers) -> Draft { Draft { saved, shown: saved } }
+
+// `edited` is what the tab has made of the diary that it `saw`.
+pub fn Draft.write(
+  edit self,
+  id: PuzzleId,
+  puzzle: Puzzle,
+  saw: Diary,
+  edited: Diary,
+  today: Date,
+) {
+  require saw.entries.size == puzzle.days() and edited.entries.size == puzzle.days()
+
+  save = @shown.notebook.write(id, puzzle, saw, edited)
+  @shown.ledger.note_save(id, save, today)
+}
+
+// The garden is given a diary too, so that its star stays lost even if the ledger is damaged.
+pub fn Draft.note_hint(edit self, id: PuzzleId, days: Day) {
+  if id is :lesson(_) { return }
+  @shown.ledger.note_hint(id)
+  @shown.notebook.open(id, days)
+}
+
+// It's false if the garden is solved, and that's then kept. The ledger is left as it is, so a star
+// that's lost stays lost.
+pub fn Draft.forget(edit self, id: PuzzleId) -> Bool {
+  if not @shown.notebook.forget(id) { return false }
+  @shown.forgettings.times.get_or_insert(id.slug(), 0) += 1
+  @forgotten.add(id.slug())
+  true
+}
+
+// Another tab has forgotten or solved the puzzle, which leaves this one's diary out of date.
+fn Draft.is_overtaken(self, newest: Papers, slug: Str) -> Bool {
+  newest.forgettings.of(slug) > @saved.forgettings.of(slug)
+    or (newest.notebook.solved.has(slug) and not @saved.notebook.solved.has(slug))
+}
+
+// The same work, as if it had come after all that's now saved.
+pub fn Draft.after(self, newest: Papers, today: Date) -> Draft {
+  var joined = Draft(newest)
+  edit papers = joined.shown
+  papers.ledger.add_late(@saved.ledger, @shown.ledger, newest.notebook)
+  for slug in @shown.notebook.solved { papers.notebook.add_solve(slug) }
+
+  for slug, diary in @shown.notebook.diaries {
+    if @is_overtaken(newest, slug) { continue }
+    if @forgotten.has(slug) {
+      papers.notebook.put(slug, diary)
+      papers.forgettings.times[slug] = @shown.forgettings.of(slug)
+      joined.forgotten.add(slug)
+      continue
+    }
+
+    theirs: read Diary? = newest.notebook.diaries.get(slug)
+    merged = with_late_edits(theirs, @saved.notebook.diaries.get(slug), diary)
+    papers.notebook.put(slug, merged)
+    if merged != diary and merged != theirs { papers.note_joint_solve(slug, diary, today) }
+  }
+
+  joined
+}
+
+// A tab has made `late` of the diary that it `saw`, and `newest` has been saved since.
+fn with_late_edits(newest: read Diary?, saw: read Diary?, late: Diary) -> Diary {
+  theirs = newest else return late
+  if theirs == saw { return late }
+  if late == saw { return theirs }
+  days = late.entries.size
+  sized(theirs, days).with_edits(sized(saw, days), late)
+}
+
+// A saved diary with the wrong number of days is passed over.
+fn sized(diary: read Diary?, days: Size) -> Diary {
+  if diary is some(it) and it.entries.size == days { return it }
+  Diary { entries: List.filled(days, Entry {}) }
+}
+
+// Two tabs' marks may solve a puzzle between them, although this tab's `own` didn't.
+fn Papers.note_joint_solve(edit self, slug: Str, own: Diary, today: Date) {
+  id = PuzzleId.parse(slug) else return
+  puzzle = id.puzzle()
+  if own.trail() == puzzle.answer { return }
+  if not judge.is_solved(puzzle, @notebook.diary_of(id, puzzle.days())) { return }
+  @ledger.note_save(id, Save { past: @notebook.past_of(id), outcome: :solving }, today)
+  @notebook.add_solve(slug)
+}
