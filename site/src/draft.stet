@@ -65,6 +65,66 @@ fn Draft.is_overtaken(self, newest: Papers, slug: Str) -> Bool {
 
 // The same work, as if it had come after all that's now saved.
 pub fn Draft.after(self, newest: Papers, today: Date) -> Draft {
+  spec own = @shown
+  spec joint = result.shown
+  claim result.saved == newest
+
+  // Neither tab loses a solve or a counted date.
+  claim every slug: Text {
+    if newest.notebook.solved.has(slug) or own.notebook.solved.has(slug) {
+      joint.notebook.solved.has(slug)
+    }
+  }
+
+  claim every date: Int {
+    if newest.ledger.dates.has(date) or own.ledger.dates.has(date) { joint.ledger.dates.has(date) }
+  }
+
+  // A saved star or hint stands. This tab's counts wherever the saved star was still to win.
+  claim every slug, star in newest.ledger.stars {
+    star == :to_win or joint.ledger.stars.get(slug) == star
+  }
+
+  claim every slug, star in own.ledger.stars {
+    is_open = newest.ledger.stars.get(slug) == :to_win
+      or (not newest.ledger.stars.has(slug) and not newest.notebook.diaries.has(slug))
+    if star != :to_win and is_open and not newest.notebook.solved.has(slug) {
+      joint.ledger.stars.get(slug) == star
+    }
+  }
+
+  // No hint comes free, unless the other tab had already saved the star.
+  claim every slug, star in own.ledger.stars {
+    if star == :lost and newest.ledger.stars.get(slug) != :won {
+      joint.ledger.stars.get(slug) == :lost
+    }
+  }
+
+  // No late mark goes into a garden that another tab has forgotten or solved.
+  claim every slug: Text {
+    is_forgotten = newest.forgettings.of(slug) > @saved.forgettings.of(slug)
+    is_solved = newest.notebook.solved.has(slug) and not @saved.notebook.solved.has(slug)
+    if is_forgotten or is_solved {
+      joint.notebook.diaries.get(slug) == newest.notebook.diaries.get(slug)
+    }
+  }
+
+  // Otherwise this tab's diary is kept whole, if it forgot the garden or nobody else changed it.
+  claim every slug, diary in own.notebook.diaries {
+    is_untouched = newest.notebook.diaries.get(slug) == @saved.notebook.diaries.get(slug)
+    if (is_untouched or @forgotten.has(slug)) and not @is_overtaken(newest, slug) {
+      joint.notebook.diaries.get(slug) == diary
+    }
+  }
+
+  // Unless this tab forgot the garden, a diary that it hasn't changed stays as it's saved.
+  claim every slug, diary in newest.notebook.diaries {
+    if own.notebook.diaries.get(slug) == @saved.notebook.diaries.get(slug)
+        and not @forgotten.has(slug) {
+      joint.notebook.diaries.get(slug) == diary
+    }
+  }
+
   var joined = Draft(newest)
   edit papers = joined.shown
   papers.ledger.add_late(@saved.ledger, @shown.ledger, newest.notebook)

@@ -107,6 +107,19 @@ pub fn Ledger.note_save(edit self, id: PuzzleId, save: Save, today: Date) {
 // A tab has made `late` of the ledger that it `saw`. This one has been saved since, with
 // `notebook`.
 pub fn Ledger.add_late(edit self, saw: Ledger, late: Ledger, notebook: Notebook) {
+  // A late star or hint counts just where the star was still to win.
+  claim every slug: Text {
+    standing = star_for(old @stars.get(slug), notebook.past_at(slug))
+    @stars.get(slug) == match late.stars.get(slug) {
+      some(star) => some(if standing == :to_win { star } else { standing })
+      none => old @stars.get(slug)
+    }
+  }
+
+  claim every date: Int {
+    @dates.has(date) == (old @dates.has(date) or late.dates.has(date))
+  }
+
   for slug, star in late.stars {
     standing = star_for(@stars.get(slug), notebook.past_at(slug))
     @stars[slug] = if standing == :to_win { star } else { standing }
