@@ -27,12 +27,26 @@ FLAGS = """--headless --no-sandbox --remote-debugging-pipe --window-size=1280,90
 PROBE = """
 window.losses = 0
 addEventListener("contextlost", () => losses++, true)
+const reader = new OffscreenCanvas(60, 60).getContext("2d", { willReadFrequently: true })
 window.picture = () => {
-  const pen = new OffscreenCanvas(60, 60).getContext("2d", { willReadFrequently: true })
-  pen.imageSmoothingQuality = "high"
-  pen.drawImage(document.querySelector("canvas"), 0, 0, 60, 60)
-  return [...pen.getImageData(0, 0, 60, 60).data]
+  reader.reset()
+  reader.imageSmoothingQuality = "high"
+  reader.drawImage(document.querySelector("canvas"), 0, 0, 60, 60)
+  return [...reader.getImageData(0, 0, 60, 60).data]
 }
+
+const pens = new Set()
+for (const { prototype } of [HTMLCanvasElement, OffscreenCanvas]) {
+  const getContext = prototype.getContext
+  prototype.getContext = function (...options) {
+    const pen = getContext.apply(this, options)
+    pens.add(pen)
+    return pen
+  }
+}
+window.wipe = kind => pens.forEach(pen => pen.canvas instanceof kind && pen.reset())
+window.tell = kind => pens.forEach(({ canvas }) =>
+  canvas instanceof kind && canvas.dispatchEvent(new Event("contextrestored")))
 """
 
 
@@ -136,6 +150,49 @@ def after_a_real_restart(tab):
     assert tab.run("document.querySelector('.mark[aria-pressed=true]').ariaLabel") == "Day 5, Butterhead"
 
 
+# Each has an address, the clicks that set the scene, and a move that changes the picture.
+SCREENS = [
+    ("/", [], "Tempt the snail with Lollo"),
+    ("/?puzzle=week-12", ["Toad’s bed on day 5", "Zoom toward Butterhead"], "Zoom toward Iceberg"),
+    ("/?puzzle=lesson-1", ["Day 1, Iceberg", "Day 2, Romaine"], "Day 3, Lollo"),
+]
+
+# A browser gives canvases back one by one, and may only have taken some.
+RESTARTS = [
+    ["HTMLCanvasElement"],
+    ["OffscreenCanvas"],
+    ["HTMLCanvasElement", "OffscreenCanvas"],
+    ["OffscreenCanvas", "HTMLCanvasElement"],
+]
+
+
+def after_any_restart(tab, address, clicks, move):
+    def set_scene():
+        tab.send("Storage.clearDataForOrigin", origin=tab.origin, storageTypes="local_storage")
+        tab.visit(address)
+        for label in clicks:
+            tab.click(label)
+
+    set_scene()
+    scene = tab.picture()
+    tab.click(move)
+    next_scene = tab.picture()
+    assert not tab.shows(scene)
+
+    set_scene()
+    for kinds in RESTARTS:
+        tab.run(f"[{', '.join(kinds)}].forEach(wipe)")
+        for kind in kinds:
+            tab.run(f"tell({kind})")
+            tab.picture()
+        wait_for(f"{address} after losing {kinds}", lambda: tab.shows(scene))
+
+    # Not every browser tells the page.
+    tab.run("wipe(HTMLCanvasElement); wipe(OffscreenCanvas)")
+    tab.click(move)
+    wait_for(f"{address} after the next move", lambda: tab.shows(next_scene))
+
+
 def main():
     if not CHROMIUM:
         with open(os.environ["SKIP_FILE"], "w") as reason:
@@ -147,6 +204,8 @@ def main():
     server = http.server.ThreadingHTTPServer(("127.0.0.1", 0), files)
     threading.Thread(target=server.serve_forever, daemon=True).start()
     with Tab(f"http://127.0.0.1:{server.server_port}") as tab:
+        for screen in SCREENS:
+            after_any_restart(tab, *screen)
         after_a_real_restart(tab)
 
 
