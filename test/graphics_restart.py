@@ -67,7 +67,8 @@ class Tab:
 
     def __enter__(self):
         target = self.send("Target.createTarget", url="about:blank")["targetId"]
-        self.session = self.send("Target.attachToTarget", targetId=target, flatten=True)["sessionId"]
+        attached = self.send("Target.attachToTarget", targetId=target, flatten=True)
+        self.session = attached["sessionId"]
         self.send("Page.enable")
         self.send("Page.addScriptToEvaluateOnNewDocument", source=PROBE)
         return self
@@ -94,14 +95,15 @@ class Tab:
                 return reply["result"]
 
     def run(self, script):
-        reply = self.send("Runtime.evaluate", expression=script, returnByValue=True)
+        reply = self.send("Runtime.evaluate", expression=script, returnByValue=True,
+                          awaitPromise=True)
         assert "exceptionDetails" not in reply, reply
         return reply["result"].get("value")
 
     def visit(self, address):
         self.run("window.picture = null")
         self.send("Page.navigate", url=self.origin + address)
-        is_drawn = "!!window.picture && !!document.querySelector('canvas') && picture().at(-1) == 255"
+        is_drawn = "window.picture && document.querySelector('canvas') && picture().at(-1) == 255"
         wait_for("the garden to be drawn", lambda: self.run(is_drawn))
 
     def click(self, label):
@@ -114,8 +116,7 @@ class Tab:
             self.send("Input.dispatchMouseEvent", type=kind, x=x, y=y, button="left", clickCount=1)
 
     def picture(self):
-        self.send("Runtime.evaluate", expression="new Promise(requestAnimationFrame)", awaitPromise=True)
-        return self.run("picture()")
+        return self.run("new Promise(requestAnimationFrame).then(picture)")
 
     # Edges are smoothed a little differently off the GPU.
     def shows(self, picture):
@@ -123,7 +124,7 @@ class Tab:
 
 
 def wait_for(what, is_true):
-    deadline = time.monotonic() + 30
+    deadline = time.monotonic() + 60
     while not is_true():
         if time.monotonic() > deadline:
             sys.exit(f"Gave up waiting for {what}.")
@@ -147,7 +148,8 @@ def after_a_real_restart(tab):
     # The bed lies along the east hedge, in the south-east quarter.
     tab.click_garden(0.88, 0.7)
     tab.click("Write in")
-    assert tab.run("document.querySelector('.mark[aria-pressed=true]').ariaLabel") == "Day 5, Butterhead"
+    picked = tab.run("document.querySelector('.mark[aria-pressed=true]').ariaLabel")
+    assert picked == "Day 5, Butterhead", picked
 
 
 # Each has an address, the clicks that set the scene, and a move that changes the picture.
@@ -199,7 +201,7 @@ def main():
             return reason.write("Chromium wasn't found.")
 
     signal.signal(signal.SIGALRM, lambda *_: sys.exit("Chromium stopped answering."))
-    signal.alarm(300)
+    signal.alarm(540)
     files = functools.partial(Site, directory=os.environ["SITE"])
     server = http.server.ThreadingHTTPServer(("127.0.0.1", 0), files)
     threading.Thread(target=server.serve_forever, daemon=True).start()

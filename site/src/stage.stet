@@ -16,10 +16,26 @@ pub view Stage(
 ) {
   var brush: Brush? = none
   var pose = Pose {}
+  var restorations = 0
+
+  // After a restart of its graphics, the browser gives each canvas back in its own time.
+  fn set_up(canvas: HTMLCanvasElement) {
+    @brush = await brush_for(canvas)
+    ready = @brush else return
+    canvas.on_contextrestored(_ => restore())
+    for loaded in ready.pictures {
+      if loaded is some(picture) { picture.canvas.on_contextrestored(_ => restore()) }
+    }
+  }
+
+  fn restore() {
+    if @brush is some(ready) { ready.prepare() }
+    @restorations += 1
+  }
 
   // It only asks for frames while something is moving.
   task paint {
-    restart on scene, @brush is none
+    restart on scene, @brush is none, @restorations
 
     ready = @brush else return
     goal = scene.pose()
@@ -43,7 +59,7 @@ pub view Stage(
       height={picture_size * sharpness}
       role="img"
       aria-label={description}
-      on.mount={@brush = await brush_for(element)}
+      on.mount={await set_up(element)}
     ></canvas>
     if quarter_label is some(label) {
       <div class="plot">

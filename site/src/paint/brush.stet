@@ -11,34 +11,45 @@ pub const sharpness = 2.0
 pub const cream = "#fff8e1"
 pub const ink = "#22301b"
 
+// A frame may have a hundred lettuces, and copying pixels is much quicker than drawing each leaf.
+pub data Picture { image: HTMLImageElement, canvas: OffscreenCanvas }
+
 pub data Brush {
   pen: CanvasRenderingContext2D,
-  pictures: List<OffscreenCanvas?>,
+  pictures: List<Picture?>,
   camera: Patch = whole_plot,
 }
 
+// It has to be prepared before it paints.
 pub fn brush_for(canvas: HTMLCanvasElement) -> Brush? {
   pen = try canvas.get_context("2d")
-  pen.scale(sharpness, sharpness)
-  pen.line_join = :round
-  pen.image_smoothing_quality = :medium
-
-  var pictures = List<OffscreenCanvas?>()
+  var pictures = List<Picture?>()
   for lettuce in Lettuce.all { pictures.push(await picture_of(lettuce)) }
   Brush { pen, pictures }
 }
 
-// A frame may have a hundred lettuces, and copying pixels is much quicker than drawing each leaf.
-fn picture_of(lettuce: Lettuce) -> OffscreenCanvas? {
+fn picture_of(lettuce: Lettuce) -> Picture? {
   image = Image()
   image.src = "/lettuces/{lettuce.name}.svg"
   await image.decode() catch _ { return none }
-
-  picture = OffscreenCanvas(160, 160)
-  pen = try picture.get_context("2d")
-  pen.draw_image(image, 0, 0, picture.width, picture.height)
-  picture
+  Picture { image, canvas: OffscreenCanvas(160, 160) }
 }
+
+// When the browser restarts its graphics, it wipes each canvas and resets its pen. So all that has
+// to last from one frame to the next is set up here, and can be set up again.
+pub fn Brush.prepare(self) {
+  @pen.set_transform(sharpness, 0, 0, sharpness, 0, 0)
+  @pen.line_join = :round
+  @pen.image_smoothing_quality = :medium
+  for loaded in @pictures {
+    picture = loaded else continue
+    pen = picture.canvas.get_context("2d") else continue
+    pen.clear_rect(0, 0, picture.canvas.width, picture.canvas.height)
+    pen.draw_image(picture.image, 0, 0, picture.canvas.width, picture.canvas.height)
+  }
+}
+
+pub fn Brush.is_prepared(self) -> Bool { @pen.get_transform().a == sharpness }
 
 pub table color_of(lettuce: Lettuce) -> Literal {
   :romaine    => "#7fe08a"
@@ -111,7 +122,7 @@ pub fn Brush.lettuce(self, lettuce: Lettuce, at: Pixel, radius: F64) {
 
   // If its picture didn't load, a disc of its color still tells it from the others.
   picture = @pictures[Int(lettuce)] else return @disc(at, radius * 0.9, color_of(lettuce))
-  @pen.draw_image(picture, at.x - radius, at.y - radius, 2.0 * radius, 2.0 * radius)
+  @pen.draw_image(picture.canvas, at.x - radius, at.y - radius, 2.0 * radius, 2.0 * radius)
 }
 
 pub fn Brush.write(self, text: Str, at: Pixel, size: F64, color: Str, is_sideways: Bool = false) {

@@ -39,6 +39,7 @@ pub fn Pose.toward(self, goal: Pose, seconds: F64) -> Pose {
 }
 
 pub fn Scene.paint(self, brush: Brush, pose: Pose) {
+  if not brush.is_prepared() { brush.prepare() }
   scenery.hedge(brush)
   match self {
     :trail(trail) => paint_trail(brush, trail, pose.crawled)
