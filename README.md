@@ -8,17 +8,15 @@ It's written in Stet, whose pages are experimental. It has only been tried in Ch
 
     stet run --watch    # serves it at http://127.0.0.1:8080
     stet test           # the page tests need Chromium
-    stet test --scripts # also sets every garden, in about 100 s of processor time
+    stet test --scripts # also sets every garden, and restarts Chromium's graphics (needs Python)
     stet prove
     stet release        # writes site/dist, to be served at the top of a site
 
 ## Questions for the owner
 
-- **Should forgetting a garden bring back a star that's lost?** It doesn't. The ticket says "as if I had
-  never opened it", but a star needs a garden with no hint ever asked for, and no tab may take away the
-  record of a hint. Those rules outrank it, or a player could take every hint, forget, and copy in the
-  answer. A diary from before there were stars may have had hints, so its star stays lost too. The
-  question that Forget asks says so.
+- **Should a hint that couldn't be saved cost a star that another tab has saved since?** It doesn't.
+  The other tab can't know of the hint, so it gives the star. Then two rules clash: a star needs a garden
+  with no hint, and a late save takes away no other tab's star. The page keeps the star.
 
 ## How to play
 
@@ -64,16 +62,43 @@ Lessons have no book, star or listing.
   A date counts, for good, once a change made on it takes that date's garden from unsolved to solved.
   Undo and Redo are changes too. A spare cross in a diary that's already solved doesn't solve it.
 
-These must always hold:
+## When a change can't be saved
+
+The tab goes on showing it, with the notice that changes couldn't be saved. Each further change that can't
+be saved brings the notice back. Once there's room, that tab's next mark, hint or forgetting, in any
+puzzle, saves all that was waiting, and the notice goes. So does the notice's Try again. A solve counts
+for the date on which it was made. A reload before then may lose what wasn't saved.
+
+If two tabs' work in one garden clashes, there's one rule: **late work counts as coming after all that's
+already saved.** So it does just what the same moves would do in a tab that's behind.
+
+- A day that the other tab has changed stays as it saved it. The late marks fill in the other days, and if
+  the two finish the puzzle between them, it's solved.
+- A star that's saved as won or lost stays that way. So a hint that's saved first costs a late solve its star.
+- If the other tab has forgotten or solved the garden, its diary stays, and late marks and forgettings are
+  dropped. A late solve, its star, its date and a late hint still count.
+- Otherwise a late forgetting wipes the whole diary, even marks that the other tab has made since.
+
+## What must always hold
 
 - A garden has a star only if it was first solved with no hint ever asked for in it.
 - No tab, however far behind, takes away a solve, a star, a counted date or the record of a hint.
 - Every address gives the same puzzle as it always has, and every diary and solve that was saved opens.
 - Forgetting a garden changes no other garden.
 - A forgotten garden's marks don't come back by themselves, after a reload or from another tab.
+- Unless the last change brought the notice, a reload finds every mark, solve, star, counted date, hint
+  and forgetting that the page showed.
+- A late save takes away no other tab's solve, star, counted date or record of a hint, and brings back no
+  forgotten marks.
 
 ## What the owner has settled
 
+- **Forgetting doesn't bring back a lost star,** or a player could take every hint, forget, and copy in
+  the answer. The question that Forget asks says so.
+- **The garden waits for the lettuces' pictures.** It's blank until all four have loaded or failed, and a
+  disc stands in for one that fails.
+- **A mouse that rests on a cell adds its outlines to a hint's,** so more quarters may be white than the
+  hint means. Its words still name the right lettuces.
 - **A sighting may be spare.** The hints need them all, but in 1,251 of the 3,996 gardens one is spare
   to someone who tries whole trails. Dropping those would change puzzles that have links and diaries.
 - **A band's red mark goes by the filled squares** until every earlier day is settled, so a band that
@@ -91,9 +116,14 @@ which still runs the old page can't drop them. Damage to it is reported in the s
 and solves then stay, but the stars and the run go, and no garden that had a diary or a hint can earn one.
 
 A third value counts how often each garden has been forgotten, so that a tab which missed it can't undo
-its way back to the old marks. It holds no progress, so damage to it isn't reported. Forgetting has two
-limits. If it can't be saved, the player gets the notice, and a reload finds the garden as it was. And a
-tab that still runs the page from before Forget, and has missed it, can put a mark back by Undo or Redo.
+its way back to the old marks. It holds no progress, so damage to it isn't reported. A tab that still
+runs the page from before Forget, and has missed a forgetting, can put a mark back by Undo or Redo.
+
+If there's only room for some of the three, the ledger is saved first, then the count, and the diaries last.
+So a reload in between may find a garden starred without its last marks, but never solved without its star.
+
+When the browser restarts its graphics, the garden is drawn again as it was. A browser that doesn't tell the
+page leaves it blank until the player's next move that changes the picture.
 
 ## The rules that it keeps
 
@@ -141,10 +171,17 @@ that holds the diaries and the solves.
 | Carry on has the five begun gardens that come first, or all if there are fewer, in order. A save that changes a diary puts its garden first, and no other save or hint moves one. | `carry_on`, `Ledger.note_save` |
 | Forgetting leaves no mark in the diary, so a begun garden is then new. It leaves a solved puzzle alone. | `Notebook.forget`, `a_forgotten_garden_is_new` |
 | Wiping a forgotten garden's diary changes no other garden's diary or state. It changes no garden's star, whether that's won, lost or still to win. | `forgetting_changes_no_other_garden`, `forgetting_changes_no_star` |
-| The page doesn't forget a garden until a question has been answered yes. This doesn't cover a tab that couldn't save, which wipes its own copy of a diary when another tab forgets that garden. | app.stet |
+| The page doesn't forget a garden until a question has been answered yes. This doesn't cover a late save, which carries out an earlier forgetting. | app.stet |
 | The next garden has never been solved, and only solved ones are skipped. There's none just when all are solved. | `next_unsolved` |
 | Each date has the level and the number that are given above. | `level_on`, `number_on`, `the_number_falls_by_one_each_day` |
 | A date comes to count just when a change on that date solves its garden. The run is the dates in a row up to today, or up to yesterday. | `Ledger.note_save`, `run_of` |
+
+| Joining a tab's unsaved work to what's saved | Where |
+|-|-|
+| Every solve and counted date of both is kept. | `Draft.after` |
+| A star that's saved as won or lost stays so. The tab's own counts wherever the saved star was still to win, and its hint counts unless the star is saved as won. | `Draft.after`, `Ledger.add_late` |
+| A garden that another tab has forgotten or solved meanwhile keeps its saved diary. | `Draft.after` |
+| Otherwise, the tab's diary is kept whole if it forgot that garden, or if no other tab has changed it. A diary that the tab hasn't changed or forgotten stays as it's saved. | `Draft.after` |
 
 **Where the proofs stop.**
 
@@ -154,8 +191,7 @@ that holds the diaries and the solves.
   a click does, or which numbers go into a caption.
 - Nothing about storage is proved. The rules on progress hold for the notebook, the ledger and the date
   that a tab has in hand, and not for what a reload finds. A browser has no lock on its storage, so if two
-  tabs save within a few milliseconds, one change may be lost. And once a save has failed, later marks,
-  stars, counted dates, hints and forgettings can be lost too (bugs 1, 3 and 4 in REVIEWS.md).
+  tabs save within a few milliseconds, one change may be lost.
 - The proofs are about calls that return, so they leave out a panic, or running out of stack or memory.
   `stet prove` assumes nothing of this project's own code. The claims in app.stet rest on Stet's
   experimental model of a page.
@@ -171,17 +207,24 @@ These are **only tested**.
 - That each save and hint reaches the ledger, with the right garden and the player's own date. Page
   tests cover tabs that are behind, old saves, damage and midnight in three zones, and a model of two
   tabs checks the notebook and the ledger together.
+- Failed saves: the notice, that the next change saves all that was waiting, and that a reload finds it.
+  So are a diary that both tabs have changed, a solve that they make between them, and Carry on's order
+  after a late save. Page tests draw stories of two tabs, and fill the browser's real storage. A model
+  tries saves that only have room for some of the values.
 - Forget: its question, that it's about the right garden, the focus, and that it leaves the ledger alone.
   So is the rule that the marks don't come back, after a reload or from a tab that's open, behind or
   unable to save.
 - The book, its box and its pages, and the first screen's lists. With all 3,996 gardens begun, a book
   and the first screen each opened in under 0.15 s when timed by hand.
-- The layout, from a phone of 340 by 640 or 667 by 375 up to a laptop, with a hint showing and at each
-  depth of zoom. A smaller screen may have to be scrolled sideways. A puzzle's layout is only tested
-  without a touch screen, and with one it doesn't fit a small phone (bug 2 in REVIEWS.md).
+- The layout, from a phone of 340 by 640 or 667 by 375 up to a laptop, with a finger and with a mouse,
+  with a hint showing and at each depth of zoom. On a touch screen, each tool is at least 44 by 38 pixels,
+  and each of the diary's buttons 32 by 32. The touch screens are emulated. A smaller screen may have to
+  be scrolled sideways.
 - The canvas, on a few scenes. The tests read back its colors, and the words that it's told to write
   and where: day labels, stops, rulers and lettuces' names. They also find the snail. The shapes of the
   letters have only been looked at.
+- That the garden comes back after a restart of the graphics. test/graphics_restart.py crashes Chromium's
+  GPU process, and also wipes the canvases in each order, with and without telling the page.
 
 ## The code
 
@@ -190,7 +233,7 @@ It's all in site/src.
 | Part | Files |
 |-|-|
 | Rules, with no vars or views | garden, quarters, sighting, deduce, certainty, puzzle, diary, judge |
-| Rules of progress | notebook, ledger, states, daily |
+| Rules of progress | notebook, ledger, draft, states, daily |
 | Setting puzzles | witness, setter, catalog |
 | What a sighting shows and says | tiling, wording |
 | State | game, viewer, progress |
@@ -205,5 +248,6 @@ extra/data_table's pagination. It leaves these:
 
 - **extra/data_table**'s table, apart from its arrow keys in `cells`. The diary is a board of buttons in
   a fixed order, with nothing to sort, filter or page. A book is a block of links, with no columns.
+- **A slot's own notice** that a save has failed. It stays away once it's dismissed, so a toast takes its place.
 - **extra/zoomable** and **extra/gestures**. They zoom freely, but here a zoom is a choice of
   quarters, which stands for a run of days and can be written into the diary.
