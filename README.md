@@ -69,14 +69,14 @@ be saved brings the notice back. Once there's room, that tab's next mark, hint o
 puzzle, saves all that was waiting, and the notice goes. So does the notice's Try again. A solve counts
 for the date on which it was made. A reload before then may lose what wasn't saved.
 
-If two tabs' work in one garden clashes, there's one rule: **late work counts as coming after all that's
-already saved.** So it does just what the same moves would do in a tab that's behind.
+If two tabs' work in one garden clashes, there's one rule: **what's saved first stands, except that a
+forgetting wipes any diary that isn't solved.**
 
 - A day that the other tab has changed stays as it saved it. The late marks fill in the other days, and if
   the two finish the puzzle between them, it's solved.
 - A star that's saved as won or lost stays that way. So a hint that's saved first costs a late solve its star.
 - If the other tab has forgotten or solved the garden, its diary stays, and late marks and forgettings are
-  dropped. A late solve, its star, its date and a late hint still count.
+  dropped. A late solve and its date still count, and so do a star and a hint, as above.
 - Otherwise a late forgetting wipes the whole diary, even marks that the other tab has made since.
 
 ## What must always hold
@@ -162,7 +162,7 @@ that holds the diaries and the solves.
 | Following the hints solves any diary, right or wrong, in at most four hints for each day. | `each_hint_brings_the_end_closer` |
 | When a tab's change is merged into the saved diary, a day that another tab changed without its knowing is kept. Every other day is as this tab has it. | `Diary.with_edits` |
 
-| Progress | Where |
+| Progress, as each change is made | Where |
 |-|-|
 | A garden gets a star just when it's first solved with no hint on record, unless it had a diary that the ledger didn't know of. A save changes no other garden's star. | `Notebook.write`, `Ledger.note_save` |
 | Recording a hint loses a star that's still to win, and neither gives a star nor takes one that's won. The page tries to record each hint before it gives it. That the record is made and kept is only tested. | app.stet, `Ledger.note_hint` |
@@ -248,6 +248,7 @@ extra/data_table's pagination. It leaves these:
 
 - **extra/data_table**'s table, apart from its arrow keys in `cells`. The diary is a board of buttons in
   a fixed order, with nothing to sort, filter or page. A book is a block of links, with no columns.
-- **A slot's own notice** that a save has failed. It stays away once it's dismissed, so a toast takes its place.
+- **A slot's own notice** that a save has failed. It stays away once it's dismissed, so the page shows
+  a toast instead.
 - **extra/zoomable** and **extra/gestures**. They zoom freely, but here a zoom is a choice of
   quarters, which stands for a run of days and can be written into the diary.
