@@ -12,12 +12,6 @@ It's written in Stet, whose pages are experimental. It has only been tried in Ch
     stet prove
     stet release        # writes site/dist, to be served at the top of a site
 
-## Questions for the owner
-
-- **Should a hint that couldn't be saved cost a star that another tab has saved since?** It doesn't.
-  The other tab can't know of the hint, so it gives the star. Then two rules clash: a star needs a garden
-  with no hint, and a late save takes away no other tab's star. The page keeps the star.
-
 ## How to play
 
 The quarter that the snail rests in is that day's lettuce. The quarter within that is the day
@@ -81,7 +75,8 @@ forgetting wipes any diary that isn't solved.**
 
 ## What must always hold
 
-- A garden has a star only if it was first solved with no hint ever asked for in it.
+- A garden has a star only if it was first solved with no hint ever asked for in it. The limit of this is
+  a hint that couldn't be saved: a star that another tab has saved stands against it.
 - No tab, however far behind, takes away a solve, a star, a counted date or the record of a hint.
 - Every address gives the same puzzle as it always has, and every diary and solve that was saved opens.
 - Forgetting a garden changes no other garden.
