@@ -1,13 +1,13 @@
 import test_tabs { BrowserTab, css }
 import ./catalog { PuzzleId }
-import ./helpers { open_by_touch, open_puzzle, pick_all, point_at, row, stroll_2, text_of }
+import ./helpers { open_page, open_puzzle, pick_all, point_at, row, stroll_2, text_of }
 import ./setter { Level }
 import ./wording
 
 with test_tabs
 
 test "every screen fits a small phone" {
-  tab = open_puzzle(each("", "lesson-3", "fortnight-1"))
+  tab = open_page(each("/", "/?puzzle=lesson-3", "/?puzzle=fortnight-1"))
   tab.resize(340, 640)
   expect not tab.overflows_horizontally(css("html"))
   expect not tab.overflows_horizontally(css(".side"))
@@ -19,7 +19,7 @@ fn fits_across(tab: BrowserTab, target: Str, width: Int) -> Bool {
 
 test "on a small touch screen, the tools, a hint and Next puzzle all fit" {
   set_time_limit(120s)
-  tab = open_by_touch("stroll-2", 340, 640)
+  tab = open_page("/?puzzle=stroll-2", is_touch: true, window: (340, 640))
   for tool in ["Pick", "Cross out", "Undo", "Redo", "Start over", "Hint"] {
     box = tab.bounding_box(tool)
     expect fits_across(tab, tool, 340) and 0.0 <= box.y <= 640.0 - box.height
@@ -34,7 +34,7 @@ test "on a small touch screen, the tools, a hint and Next puzzle all fit" {
 
 test "on touch phones and tablets, a fortnight fits the width, with or without a hint" {
   set_time_limit(120s)
-  tab = open_by_touch("fortnight-999", 340, 640)
+  tab = open_page("/?puzzle=fortnight-999", is_touch: true, window: (340, 640))
   for _ in 0..3 {
     for (width, height) in [
       (340, 640), (360, 740), (375, 667), (390, 844), (667, 375), (821, 1180), (834, 1194),
@@ -71,12 +71,7 @@ test "with a finger or a mouse, every screen fits each window, and has controls 
     ("/?puzzle=fortnight-999", ["h", "h"], []),
     ("/?puzzle=stroll-2", [], stroll_2),
   )
-  tab = if is_touch {
-    open_by_touch("fortnight-999", 340, 640)
-  } else {
-    open_puzzle("fortnight-999")
-  }
-
+  tab = open_page("/?puzzle=fortnight-999", is_touch: is_touch, window: (340, 640))
   tab.click("Day 1, Lollo")
   tab.visit(address)
   for key in keys { tab.press(key) }

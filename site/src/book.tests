@@ -1,6 +1,6 @@
-import test_tabs { css, open_blank_tab, open_tab, role }
+import test_tabs { css, open_tab, role }
 import ./helpers {
-  counts_in_book, notebook_key, open_puzzle, pick_all, stroll_1, stroll_2, text_of,
+  counts_in_book, notebook_key, open_page, open_puzzle, pick_all, stroll_1, stroll_2, text_of,
 }
 
 with test_tabs
@@ -76,7 +76,7 @@ test "a page that isn't in the book is taken as the first" {
 }
 
 test "the first screen leads to each book, and a garden to its own page, which Back returns to" {
-  tab = open_puzzle("")
+  tab = open_page("/")
   expect text_of(tab, ".books a") == "Stroll book | Week book | Ramble book | Fortnight book"
   tab.click("Week book")
   expect tab.address() == "/?book=week" and text_of(tab, "h1") == "The Week book"
@@ -109,10 +109,8 @@ test "with every garden begun, the book opens, and fits a small phone" {
     }
   }
 
-  tab = open_blank_tab()
-  tab.store(:local, notebook_key, `{"diaries":{` + diaries.join(",") + `}}`)
-  tab.resize(340, 640)
-  tab.visit("/?book=fortnight&page=10")
+  notebook = `{"diaries":{` + diaries.join(",") + `}}`
+  tab = open_page("/?book=fortnight&page=10", window: (340, 640), saved: [(notebook_key, notebook)])
   expect text_of(tab, ".counts li") == "0 starred | 0 solved | 999 begun | 0 new"
   expect tab.texts(css(".numbers a")).last() == "999 14 of 14"
   expect ["html", ".numbers a"].all(it => not tab.overflows_horizontally(css(it)))

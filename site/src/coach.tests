@@ -1,5 +1,5 @@
 import test_tabs { BrowserTab, css }
-import ./helpers { color_at, open_by_touch, open_puzzle, row, text_of }
+import ./helpers { color_at, open_page, open_puzzle, row, text_of }
 
 with test_tabs
 
@@ -103,13 +103,7 @@ fn is_in_the_clear(tab: BrowserTab, cell: Str, window_height: Int) -> Bool {
 test "on any screen, a hint leaves its own day in view, and each cell that the keys move to" {
   set_time_limit(120s)
   (width, height) = each((340, 640), (390, 800), (667, 375), (1280, 600))
-  tab = if each(false, true) {
-    open_by_touch("fortnight-1", width, height)
-  } else {
-    open_puzzle("fortnight-1")
-  }
-
-  tab.resize(width, height)
+  tab = open_page("/?puzzle=fortnight-1", is_touch: each(false, true), window: (width, height))
   for _ in 0..2 {
     tab.press("h")
     expect is_in_the_clear(tab, "Day 3, Romaine", height)

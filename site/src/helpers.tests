@@ -3,23 +3,27 @@ import test_tabs { BrowserTab, TestColor, css, open_blank_tab }
 import ./catalog { PuzzleId }
 
 // With reduced motion, the canvas shows where each animation ends, and needs no frames to get
-// there.
-pub fn open_puzzle(slug: Str) -> BrowserTab {
-  tab = open_blank_tab()
+// there. The look gives a touch screen larger words and buttons, so it needs more room than a mouse
+// does. `saved` has keys and their texts, which are stored before the page loads.
+pub fn open_page(
+  address: Str,
+  is_touch: Bool = false,
+  window: (Int, Int)? = none,
+  zone: Str? = none,
+  saved: [(Str, Text?)] = [],
+  browser: Str = "tab",
+) -> BrowserTab {
+  tab = open_blank_tab(browser: browser)
   tab.set_reduced_motion(true)
-  tab.visit("/?puzzle={slug}")
+  if is_touch { tab.add_touch_screen() }
+  if window is some((width, height)) { tab.resize(width, height) }
+  if zone is some(name) { tab.set_time_zone(name) }
+  for (key, text) in saved { tab.store(:local, key, text) }
+  tab.visit(address)
   tab
 }
 
-// The look gives a touch screen larger words and buttons, so it needs more room than a mouse does.
-pub fn open_by_touch(slug: Str, width: Int, height: Int) -> BrowserTab {
-  tab = open_blank_tab()
-  tab.add_touch_screen()
-  tab.set_reduced_motion(true)
-  tab.resize(width, height)
-  tab.visit("/?puzzle={slug}")
-  tab
-}
+pub fn open_puzzle(slug: Str) -> BrowserTab { open_page("/?puzzle={slug}") }
 
 // A day's row, from Romaine to Butterhead: O is the day's lettuce, x is crossed out, and . is
 // neither.
@@ -87,13 +91,22 @@ pub fn counts_in_book(tab: BrowserTab, level: Str) -> Text {
   text_of(tab, ".counts li")
 }
 
+pub fn id_of(slug: Str) -> PuzzleId { PuzzleId.parse(slug) else panic("no such puzzle") }
+
 pub fn answer_to(slug: Str) -> List<Str> {
-  id = PuzzleId.parse(slug) else panic("no such puzzle")
-  id.puzzle().answer.map(lettuce => lettuce.title)
+  id_of(slug).puzzle().answer.map(lettuce => lettuce.title)
 }
 
 pub const stroll_1: [Str; 5] = ["Butterhead", "Iceberg", "Romaine", "Iceberg", "Iceberg"]
 pub const stroll_2: [Str; 5] = ["Butterhead", "Iceberg", "Iceberg", "Lollo", "Romaine"]
+
+// The tests' clock starts just after 09:00 UTC on Monday 1 March 2027, and this is that day's
+// garden.
+pub const stroll_940: [Str; 5] = ["Lollo", "Butterhead", "Iceberg", "Iceberg", "Iceberg"]
+
+pub const to_win = "Star to win. Hint will cost it."
+pub const notice = "Your changes couldn't be saved on this device."
+pub const unreadable = "Your saved progress couldn’t be read, so some or all of it is missing."
 
 pub const notebook_key = "halfway-to-the-lettuce"
 pub const ledger_key = "halfway-to-the-lettuce-ledger"
@@ -102,11 +115,9 @@ const saved_keys: [Str; 3] = [notebook_key, ledger_key, forgettings_key]
 
 // Takes steps in a browser of their own, and then puts what they saved in the tab's browser without
 // its hearing, as if the tab had been frozen meanwhile.
-pub fn behind_its_back(tab: BrowserTab, slug: Str, steps: fn(BrowserTab)) {
-  other = open_blank_tab(browser: "other")
-  other.set_reduced_motion(true)
-  for key in saved_keys { other.store(:local, key, tab.stored(:local, key)) }
-  other.visit("/?puzzle={slug}")
+pub fn behind_its_back(tab: BrowserTab, address: Str, steps: fn(BrowserTab)) {
+  saved = saved_keys.map(key => (key, tab.stored(:local, key)))
+  other = open_page(address, saved: saved, browser: "other")
   steps(other)
   for key in saved_keys {
     tab.store(:local, key, other.stored(:local, key), is_heard: false)

@@ -15,7 +15,7 @@ type Step =
   | reload(tab: Index)
   | midnight
 
-// What has happened in a garden, in the ticket's words.
+// What has happened in a garden, as a player would tell it.
 data Story {
   is_hinted: Bool = false,
   is_old: Bool = false,

@@ -1,13 +1,11 @@
 import random
 import test_tabs { BrowserTab, css, wait }
 import ./helpers {
-  answer_to, behind_its_back, diary, forget_garden, open_puzzle, pick_all, row, stroll_2, text_of,
+  answer_to, behind_its_back, diary, forget_garden, id_of, notice, open_page, open_puzzle, pick_all,
+  row, stroll_1, stroll_2, stroll_940, text_of, to_win, unreadable,
 }
 
 with test_tabs
-
-const unreadable = "Your saved progress couldn’t be read, so some or all of it is missing."
-const notice = "Your changes couldn't be saved on this device."
 
 test "each puzzle keeps its own diary, through a reload" {
   tab = open_puzzle("lesson-1")
@@ -24,7 +22,7 @@ test "each puzzle keeps its own diary, through a reload" {
 
 test "the first screen counts what's solved, and offers the first garden that isn't" {
   tab = open_puzzle("stroll-1")
-  pick_all(tab, ["Butterhead", "Iceberg", "Romaine", "Iceberg", "Iceberg"])
+  pick_all(tab, stroll_1)
   tab.click("Start over")
   tab.visit("/?puzzle=lesson-1")
   pick_all(tab, ["Iceberg", "Romaine", "Butterhead"])
@@ -57,7 +55,7 @@ test "a damaged save leaves a blank diary that can be played" {
   tab = open_puzzle("lesson-1")
   tab.store(
     :local,
-    "halfway-to-the-lettuce",
+    notebook_key,
     each("nonsense", `{"diaries":{"lesson-1":{"entries":[{"picked":"lollo"}]}}}`),
   )
   tab.reload()
@@ -66,13 +64,9 @@ test "a damaged save leaves a blank diary that can be played" {
 }
 
 test "the player is told once of a save that can't be read, on any screen" {
-  tab = open_puzzle(each("", "week-1"))
+  tab = open_page(each("/", "/?puzzle=week-1"))
   expect not tab.is_visible(unreadable)
-  tab.store(
-    :local,
-    "halfway-to-the-lettuce",
-    `{"diaries":{"week-2":{"entries":[{"picked":"kale"}]}}}`,
-  )
+  tab.store(:local, notebook_key, `{"diaries":{"week-2":{"entries":[{"picked":"kale"}]}}}`)
   tab.reload()
   wait(1m)
   expect tab.texts(css(".toast")) == ["{unreadable} ×"]
@@ -80,17 +74,17 @@ test "the player is told once of a save that can't be read, on any screen" {
 
 test "a tab that finds the damage as it saves tells the player, and sets the text aside" {
   tab = open_puzzle("week-1")
-  tab.store(:local, "halfway-to-the-lettuce", "nonsense", is_heard: each(false, true))
+  tab.store(:local, notebook_key, "nonsense", is_heard: each(false, true))
   for cell in ["Day 1, Lollo", "Day 2, Lollo"] { tab.click(cell) }
   expect tab.texts(css(".toast")) == ["{unreadable} ×"]
-  expect tab.stored(:local, "halfway-to-the-lettuce.unread") == "nonsense"
+  expect tab.stored(:local, "{notebook_key}.unread") == "nonsense"
   tab.reload()
   expect not tab.is_visible(unreadable) and row(tab, 1) == "..O."
 }
 
 test "the player is told of a diary that has the wrong number of days" {
   tab = open_puzzle("week-1")
-  tab.store(:local, "halfway-to-the-lettuce", `{"diaries":{"week-1":{"entries":[{}]}}}`)
+  tab.store(:local, notebook_key, `{"diaries":{"week-1":{"entries":[{}]}}}`)
   expect tab.texts(css(".toast")) == ["This puzzle’s saved diary couldn’t be read. ×"]
 }
 
@@ -123,7 +117,7 @@ test "a link to no puzzle says so, and shows the list" {
 test "a tab that missed another's marks doesn't erase them" {
   tab = open_puzzle("lesson-1")
   others = `{"diaries":{"lesson-1":{"entries":[{"picked":"iceberg"},{"crossed":["lollo"]},{}]}}}`
-  tab.store(:local, "halfway-to-the-lettuce", others, is_heard: false)
+  tab.store(:local, notebook_key, others, is_heard: false)
   tab.click("Day 3, Lollo")
   expect [row(tab, 1), row(tab, 2), row(tab, 3)] == [".O..", "..x.", "..O."]
   expect tab.is_disabled("Undo")
@@ -135,7 +129,7 @@ test "no way of changing the diary writes over a day that another tab has change
   for target in ["Day 3, Lollo", "Day 1, Lollo", "Undo", "Hint"] { tab.click(target) }
   tab.press("s")
   others = `{"diaries":{"lesson-1":{"entries":[{"picked":"iceberg"},{},{"picked":"lollo"}]}}}`
-  tab.store(:local, "halfway-to-the-lettuce", others, is_heard: false)
+  tab.store(:local, notebook_key, others, is_heard: false)
 
   (control, last_day) = each(
     ("Day 3, Romaine", "O..."),
@@ -153,7 +147,7 @@ test "no way of changing the diary writes over a day that another tab has change
 test "a puzzle that two tabs finish between them counts as solved" {
   tab = open_puzzle("lesson-1")
   others = `{"diaries":{"lesson-1":{"entries":[{"picked":"iceberg"},{"picked":"romaine"},{}]}}}`
-  tab.store(:local, "halfway-to-the-lettuce", others, is_heard: false)
+  tab.store(:local, notebook_key, others, is_heard: false)
   tab.click("Day 3, Butterhead")
   tab.click("All gardens")
   expect text_of(tab, ".done + b") == "One small bed"
@@ -161,7 +155,7 @@ test "a puzzle that two tabs finish between them counts as solved" {
 
 test "a tab that has a forgotten garden open shows a blank diary, with nothing to undo" {
   set_time_limit(120s)
-  (first, second) = (open_puzzle("week-12"), open_puzzle(""))
+  (first, second) = (open_puzzle("week-12"), open_page("/"))
   pick_all(first, ["Romaine", "Iceberg"])
   forget_garden(second, "Week no. 12")
   expect diary(first, 7) == ["...."; 7] and first.is_disabled("Undo")
@@ -196,7 +190,7 @@ test "a tab that missed the forgetting can't bring a mark back" {
   tab = open_puzzle("stroll-1")
   pick_all(tab, ["Romaine", "Iceberg"])
   tab.click(before)
-  behind_its_back(tab, "stroll-1", other => {
+  behind_its_back(tab, "/?puzzle=stroll-1", other => {
     for button in ["Day 3, Lollo", "All gardens"] { other.click(button) }
     forget_garden(other, "Stroll no. 1")
   })
@@ -208,7 +202,7 @@ test "a tab that missed the forgetting can't bring a mark back" {
 
 test "a tab whose marks couldn't be saved drops them too when their garden is forgotten" {
   set_time_limit(120s)
-  (first, second) = (open_puzzle("stroll-1"), open_puzzle(""))
+  (first, second) = (open_puzzle("stroll-1"), open_page("/"))
   first.click("Day 1, Lollo")
   first.set_storage_full(true)
   first.click("Day 2, Lollo")
@@ -236,12 +230,7 @@ test "a fresh attempt that couldn't be saved outlasts the forgetting of another 
   expect diary(first, 2) == ["....", "..O."]
 }
 
-// These go by links, since `visit` would load the page again and lose what isn't saved.
-fn go_to_lesson_1(tab: BrowserTab) {
-  tab.click("All gardens")
-  tab.click(css(".lessons a:first-child"))
-}
-
+// This goes by a link, since `visit` would load the page again and lose what isn't saved.
 fn go_and_forget(tab: BrowserTab, title: Str) {
   tab.click("All gardens")
   forget_garden(tab, title)
@@ -284,9 +273,6 @@ test "each change that can't be saved brings the notice back, and it goes once a
   expect diary(tab, 3) == ["...O", ".O..", ".O.."]
 }
 
-// This is the garden of Monday 1 March 2027, when the tests' clock starts.
-const stroll_940: [Str; 5] = ["Lollo", "Butterhead", "Iceberg", "Iceberg", "Iceberg"]
-
 test "a solve that couldn't be saved is saved by a later forgetting, with its star and its date" {
   set_time_limit(120s)
   tab = open_puzzle("week-12")
@@ -308,7 +294,8 @@ test "a solve that's saved on the next day, from a lesson, counts for the day th
   pick_all(tab, stroll_940)
   wait(24h)
   tab.set_storage_full(false)
-  go_to_lesson_1(tab)
+  tab.click("All gardens")
+  go_to(tab, "lesson-1")
   tab.click(each("Day 1, Iceberg", "Hint"))
   tab.visit("/?book=stroll&page=10")
   expect tab.is_visible("Stroll no. 940: Starred")
@@ -353,7 +340,7 @@ test "a late save keeps a day that another tab has saved, and its own other days
   tab.set_storage_full(true)
   pick_all(tab, ["Lollo", "Lollo"])
   tab.set_storage_full(false)
-  behind_its_back(tab, "stroll-2", other => other.click("Day 2, Romaine"))
+  behind_its_back(tab, "/?puzzle=stroll-2", other => other.click("Day 2, Romaine"))
   tab.click("Day 3, Lollo")
   tab.reload()
   expect diary(tab, 3) == ["..O.", "O...", "..O."]
@@ -387,7 +374,7 @@ test "between a hint and a solve in two tabs, the one that's saved first decides
 
 test "a late forgetting wipes another tab's marks, unless that has solved or forgotten the garden" {
   set_time_limit(180s)
-  (first, second) = (open_puzzle("stroll-2"), open_puzzle(""))
+  (first, second) = (open_puzzle("stroll-2"), open_page("/"))
   first.click("Day 1, Butterhead")
   first.set_storage_full(true)
   go_and_forget(first, "Stroll no. 2")
@@ -442,7 +429,7 @@ test "making room by clearing the site's data loses nothing that an unsaved tab 
   for key in [notebook_key, ledger_key] { tab.store(:local, key, none) }
   tab.click("Day 3, Lollo")
   tab.reload()
-  expect diary(tab, 3) == ["..O."; 3] and text_of(tab, ".star") == "Star to win. Hint will cost it."
+  expect diary(tab, 3) == ["..O."; 3] and text_of(tab, ".star") == to_win
 }
 
 type Move = mark | solve | hint | forget
@@ -459,8 +446,7 @@ fn go_to(tab: BrowserTab, slug: Str) {
 fn try_move(tab: BrowserTab, move: Move, slug: Str, day: Int) -> Bool {
   if move == :forget {
     if tab.count(css("#forget-{slug}")) == 0 { return false }
-    tab.click(css("#forget-{slug}"))
-    tab.click(css("dialog button", text: "Forget"))
+    forget_garden(tab, id_of(slug).title())
     return true
   }
 
@@ -495,7 +481,7 @@ fn survey(tab: BrowserTab) -> List<Text> {
 test "whatever two tabs do as storage fills and empties, a reload finds all that they showed" {
   set_time_limit(240s)
   var rng = random.new(each(0..6))
-  tabs = [open_puzzle(""), open_puzzle("")]
+  tabs = [open_page("/"), open_page("/")]
   var solved = Set<Text>(), hinted = Set<Text>()
   for _ in 0..12 {
     (tab, is_full) = (tabs[rng.below(2)], rng.chance(0.6))
@@ -520,7 +506,7 @@ test "whatever two tabs do as storage fills and empties, a reload finds all that
     expect not tab.is_visible(notice)
   }
 
-  found = survey(open_puzzle(""))
+  found = survey(open_page("/"))
   for tab in tabs { expect survey(tab) == found }
   expect found[0].contains("Run: 1 day") == solved.has("stroll-940")
   for i, slug in story_slugs[..2] {
@@ -539,13 +525,13 @@ test "however little room there is, a garden's first mark doesn't cost its star"
   tab.click("Day 1, Lollo")
   is_kept = not tab.is_visible(notice)
   tab.reload()
-  expect text_of(tab, ".star") == "Star to win. Hint will cost it."
+  expect text_of(tab, ".star") == to_win
   expect (row(tab, 1) == "..O.") == is_kept
 }
 
 test "as room is made bit by bit, a solve is never saved without its star and its date" {
   set_time_limit(240s)
-  (tab, watcher) = (open_puzzle("stroll-940"), open_puzzle(""))
+  (tab, watcher) = (open_puzzle("stroll-940"), open_page("/"))
   var spare = 2000
   tab.store(:local, "a", "x".repeat(capacity - spare - 2))
   tab.store(:local, "b", "x".repeat(spare))

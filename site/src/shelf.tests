@@ -1,8 +1,8 @@
 import json
-import test_tabs { BrowserTab, css, open_blank_tab, wait }
+import test_tabs { BrowserTab, css, wait }
 import ./helpers {
   answer_to, behind_its_back, counts_in_book, diary, forget_garden, ledger_key, notebook_key,
-  open_puzzle, pick_all, row, stroll_1, stroll_2, text_of,
+  notice, open_page, open_puzzle, pick_all, row, stroll_1, stroll_2, stroll_940, text_of,
 }
 
 with test_tabs
@@ -40,7 +40,7 @@ test "Carry on has the latest change first, and neither looking nor a hint is a 
 test "Carry on stops at five, and has the changes that a tab hadn't heard of" {
   set_time_limit(120s)
   tab = open_puzzle("stroll-1")
-  behind_its_back(tab, "", other => {
+  behind_its_back(tab, "/", other => {
     for number in [9, 3, 7, 5, 8] {
       other.visit("/?puzzle=stroll-{number}")
       other.click("Day 1, Lollo")
@@ -61,7 +61,7 @@ const old_save = `{"diaries":{`
 
 test "a save from before there were stars opens, and its gardens come last, by level and number" {
   set_time_limit(120s)
-  tab = open_puzzle("")
+  tab = open_page("/")
   tab.store(:local, notebook_key, old_save)
   expect carry_on(tab) == ["Stroll no. 2 0 of 5", "Stroll no. 10 0 of 5", "Week no. 12 1 of 7"]
   tab.click(css(".carry-on > :last-child a"))
@@ -77,22 +77,13 @@ test "a save from before there were stars opens, and its gardens come last, by l
   expect tab.is_visible("Stroll no. 1: Solved") and text_of(tab, ".toast") == ""
 }
 
-// The tests' clock starts just after 09:00 UTC on Monday 1 March 2027.
-fn open_in(zone: Str) -> BrowserTab {
-  tab = open_blank_tab()
-  tab.set_reduced_motion(true)
-  tab.set_time_zone(zone)
-  tab.visit("/")
-  tab
-}
-
 test "today's garden goes by the player's own calendar, and changes at their midnight" {
   (zone, to_midnight, before, after) = each(
     ("Europe/London", 15h, "Stroll no. 940", "Stroll no. 939"),
     ("Pacific/Honolulu", 1h, "Fortnight no. 941", "Stroll no. 940"),
     ("Asia/Kathmandu", 9h + 15m, "Stroll no. 940", "Stroll no. 939"),
   )
-  tab = open_in(zone)
+  tab = open_page("/", zone: zone)
   expect text_of(tab, ".today a b") == before
   wait(to_midnight - 5s)
   expect text_of(tab, ".today a b") == before
@@ -101,7 +92,7 @@ test "today's garden goes by the player's own calendar, and changes at their mid
 }
 
 test "today's garden is the ordinary one, and shows its state" {
-  tab = open_in("UTC")
+  tab = open_page("/", zone: "UTC")
   expect text_of(tab, ".today .state") == "Stroll no. 940 New"
   tab.click(css(".today a"))
   expect tab.address() == "/?puzzle=stroll-940"
@@ -123,7 +114,7 @@ fn run(tab: BrowserTab) -> Text {
 
 test "the run counts the dates in a row whose gardens were solved on the day" {
   set_time_limit(180s)
-  tab = open_in("UTC")
+  tab = open_page("/", zone: "UTC")
   expect run(tab) == "Run: 0 days"
   solve(tab, "stroll-940")
   expect run(tab) == "Run: 1 day" and text_of(tab, ".today a small:has(svg)") == "Starred"
@@ -141,12 +132,10 @@ test "the run counts the dates in a row whose gardens were solved on the day" {
 
 test "a garden that was solved early counts once it's solved again, with or without hints" {
   set_time_limit(120s)
-  tab = open_in("Pacific/Honolulu")
+  tab = open_page("/", zone: "Pacific/Honolulu")
   solve(tab, "stroll-940")
   wait(1h)
-  tab.right_click(
-    "Day 1, {if answer_to("stroll-940")[0] == "Lollo" { "Romaine" } else { "Lollo" }}"
-  )
+  tab.right_click("Day 1, Romaine")
   expect text_of(tab, ".tally") == "Solved" and run(tab) == "Run: 0 days"
 
   tab.click(css(".today a"))
@@ -170,7 +159,7 @@ data OldProgress is json.Json { diaries: Map<Text, json.RawJson>, solved: Set<Te
 test "no tab takes away a solve, a star, a date or a hint, even one that runs the old page" {
   set_time_limit(120s)
   tab = open_puzzle("week-1")
-  behind_its_back(tab, "stroll-1", other => {
+  behind_its_back(tab, "/?puzzle=stroll-1", other => {
     other.press("h")
     solve(other, "stroll-940")
   })
@@ -235,7 +224,7 @@ test "Forget asks first, and then wipes that garden and no other" {
 
 test "the keys alone forget a garden, and the next begun one takes the last place" {
   set_time_limit(120s)
-  tab = open_puzzle("")
+  tab = open_page("/")
   begin_strolls(tab, [1, 2, 3, 4, 5, 6])
   expect listed(tab) == strolls([6, 5, 4, 3, 2])
   tab.focus(css(".today a"))
@@ -251,7 +240,7 @@ test "the keys alone forget a garden, and the next begun one takes the last plac
 
 test "Carry on goes with its last garden, which can still win its star" {
   set_time_limit(120s)
-  tab = open_puzzle("")
+  tab = open_page("/")
   begin_strolls(tab, [2])
   forget_garden(tab, "Stroll no. 2")
   expect not tab.is_visible("Carry on") and tab.is_focused(css(".today a"))
@@ -269,7 +258,7 @@ test "today's garden is new once it's forgotten, and still counts toward the run
   forget_garden(tab, "Stroll no. 940")
   expect text_of(tab, ".today .state") == "Stroll no. 940 New"
   tab.click(css(".today a"))
-  pick_all(tab, ["Lollo", "Butterhead", "Iceberg", "Iceberg", "Iceberg"])
+  pick_all(tab, stroll_940)
   expect run(tab) == "Run: 1 day"
 }
 
@@ -294,9 +283,9 @@ test "forgetting doesn't bring back a star that a hint or an old diary has cost,
 
 test "a tab that's behind forgets the marks that it hadn't heard of, in that garden alone" {
   set_time_limit(120s)
-  tab = open_puzzle("")
+  tab = open_page("/")
   begin_strolls(tab, [1])
-  behind_its_back(tab, "stroll-1", other => {
+  behind_its_back(tab, "/?puzzle=stroll-1", other => {
     other.click("Day 2, Lollo")
     begin_strolls(other, [2])
   })
@@ -307,9 +296,9 @@ test "a tab that's behind forgets the marks that it hadn't heard of, in that gar
 
 test "a garden that another tab has solved meanwhile is kept" {
   set_time_limit(120s)
-  tab = open_puzzle("")
+  tab = open_page("/")
   begin_strolls(tab, [1])
-  behind_its_back(tab, "stroll-1", other => pick_all(other, stroll_1))
+  behind_its_back(tab, "/?puzzle=stroll-1", other => pick_all(other, stroll_1))
   forget_garden(tab, "Stroll no. 1")
   expect tab.is_visible("Stroll no. 1 has been solved in another tab, so it was kept.")
   tab.visit("/?puzzle=stroll-1")
@@ -318,7 +307,7 @@ test "a garden that another tab has solved meanwhile is kept" {
 
 test "the question stays about its own garden while another tab changes the list" {
   set_time_limit(120s)
-  (tab, other) = (open_puzzle(""), open_puzzle(""))
+  (tab, other) = (open_page("/"), open_page("/"))
   begin_strolls(tab, [1, 2])
   tab.click("Forget Stroll no. 2")
   begin_strolls(other, [3])
@@ -332,19 +321,15 @@ test "the question stays about its own garden while another tab changes the list
 }
 
 test "the player is told if forgetting can't be saved" {
-  tab = open_puzzle("")
+  tab = open_page("/")
   begin_strolls(tab, [1])
   tab.set_storage_full(true)
   forget_garden(tab, "Stroll no. 1")
-  expect tab.is_visible("Your changes couldn't be saved on this device.")
+  expect tab.is_visible(notice)
 }
 
 test "on a phone, Forget fits beside the longest name, and a finger works it" {
-  tab = open_blank_tab()
-  tab.add_touch_screen()
-  tab.set_reduced_motion(true)
-  tab.resize(340, 640)
-  tab.visit("/?puzzle=fortnight-999")
+  tab = open_page("/?puzzle=fortnight-999", is_touch: true, window: (340, 640))
   tab.tap("Day 1, Lollo")
   tab.tap("All gardens")
   button = tab.bounding_box("Forget Fortnight no. 999")

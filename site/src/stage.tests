@@ -1,6 +1,6 @@
 import browser
 import test_tabs { css }
-import ./helpers { color_at, long_trail, open_by_touch, open_puzzle, pick_all, text_of }
+import ./helpers { color_at, long_trail, open_page, open_puzzle, pick_all, text_of }
 import ./paint/lettering { Lettering, Words }
 
 shared type Reader { written: List<Words> = [] }
@@ -72,7 +72,7 @@ test "a later sighting's labels count back from its own day, and soil has none"
 // This snail goes to Butterhead, Romaine and Iceberg. It rests at (7/10, 1/10), then (7/20, 11/20).
 test "on a trail, the largest quarter has the latest day, and each stop has its own"
     with test_tabs, Lettering = Reader {} {
-  tab = open_puzzle("")
+  tab = open_page("/")
   expect trail_labels(Lettering.written) == ["Day 3 in 6,4", "Day 2 in 4,7", "1 in 5,0", "2 in 2,4"]
 
   Lettering.written.clear()
@@ -121,12 +121,7 @@ test "on any screen, the snail's fractions stay on the hedge, between the lettuc
     (long_trail, "873/20480 east, 6467/10240 north"),
     (["Iceberg"; 14], "81917/81920 east, 20479/20480 north"),
   )
-  tab = if each(false, true) {
-    open_by_touch("fortnight-999", 340, 640)
-  } else {
-    open_puzzle("fortnight-999")
-  }
-
+  tab = open_page("/?puzzle=fortnight-999", is_touch: each(false, true), window: (340, 640))
   pick_all(tab, trail)
   tab.click("Moth’s band on day 14")
   [west, east] = Lettering.written.filter(it => it.at.y < 20.0) else panic("two names")

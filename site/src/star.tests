@@ -1,12 +1,10 @@
 import test_tabs { css }
 import ./helpers {
-  behind_its_back, ledger_key, notebook_key, open_puzzle, pick_all, row, stroll_1, stroll_2,
-  text_of,
+  behind_its_back, ledger_key, notebook_key, open_page, open_puzzle, pick_all, row, stroll_1,
+  stroll_2, text_of, to_win,
 }
 
 with test_tabs
-
-const to_win = "Star to win. Hint will cost it."
 
 test "a garden that's solved with no hint wins its star, and keeps it through Start over and a hint" {
   tab = open_puzzle("stroll-2")
@@ -47,7 +45,7 @@ test "a hint in one tab costs the star in another that hasn't heard of it" {
   set_time_limit(120s)
   tab = open_puzzle("stroll-1")
   pick_all(tab, stroll_1[..4])
-  behind_its_back(tab, "stroll-1", other => other.click("Hint"))
+  behind_its_back(tab, "/?puzzle=stroll-1", other => other.click("Hint"))
   expect text_of(tab, ".star") == to_win
   second = open_puzzle("stroll-1")
   tab.click("Day 5, Iceberg")
@@ -60,7 +58,7 @@ test "a tab that's behind takes away no star, whether it marks or asks for a hin
   set_time_limit(120s)
   tab = open_puzzle("stroll-1")
   tab.click("Day 1, Lollo")
-  behind_its_back(tab, "stroll-1", other => pick_all(other, stroll_1))
+  behind_its_back(tab, "/?puzzle=stroll-1", other => pick_all(other, stroll_1))
   tab.click(each("Hint", "Start over", "Day 2, Lollo"))
   tab.reload()
   expect text_of(tab, ".star") == "Star won"
@@ -68,13 +66,13 @@ test "a tab that's behind takes away no star, whether it marks or asks for a hin
 
 test "a tab that's behind gets the hint that it pays for, about the diary as it now is" {
   tab = open_puzzle("stroll-1")
-  behind_its_back(tab, "stroll-1", other => other.click("Day 2, Lollo"))
+  behind_its_back(tab, "/?puzzle=stroll-1", other => other.click("Day 2, Lollo"))
   tab.click("Hint")
   expect row(tab, 2) == "..O." and tab.is_visible("Clear day 2")
 }
 
 test "a garden with a diary from before there were stars can't earn one, even if it's blank" {
-  tab = open_puzzle("")
+  tab = open_page("/")
   first_day = each(`{}`, `{"crossed":["lollo"]}`)
   tab.store(
     :local,
