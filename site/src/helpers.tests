@@ -91,6 +91,19 @@ pub fn counts_in_book(tab: BrowserTab, level: Str) -> Text {
   text_of(tab, ".counts li")
 }
 
+// What Carry on has on the first screen as it stands.
+pub fn listed(tab: BrowserTab) -> List<Text> { tab.texts(css(".carry-on a")) }
+
+pub fn listed_after_visit(tab: BrowserTab) -> List<Text> {
+  tab.visit("/")
+  listed(tab)
+}
+
+pub fn run_after_visit(tab: BrowserTab) -> Text {
+  tab.visit("/")
+  text_of(tab, ".run b")
+}
+
 pub fn id_of(slug: Str) -> PuzzleId { PuzzleId.parse(slug) else panic("no such puzzle") }
 
 pub fn answer_to(slug: Str) -> List<Str> {
@@ -113,6 +126,14 @@ pub const ledger_key = "halfway-to-the-lettuce-ledger"
 pub const forgettings_key = "halfway-to-the-lettuce-forgettings"
 const saved_keys: [Str; 3] = [notebook_key, ledger_key, forgettings_key]
 
+// This is a notebook as the page wrote it before there were stars.
+pub const old_save = `{"diaries":{`
+  + `"week-12":{"entries":[{"crossed":[],"picked":"romaine"},{"crossed":["lollo"]},{"crossed":[]},{"crossed":[]},{"crossed":[]},{"crossed":[]},{"crossed":[]}]},`
+  + `"stroll-10":{"entries":[{"crossed":["lollo"]},{"crossed":[]},{"crossed":[]},{"crossed":[]},{"crossed":[]}]},`
+  + `"stroll-1":{"entries":[{"crossed":[],"picked":"butterhead"},{"crossed":[],"picked":"iceberg"},{"crossed":[],"picked":"romaine"},{"crossed":[],"picked":"iceberg"},{"crossed":[],"picked":"iceberg"}]},`
+  + `"stroll-2":{"entries":[{"crossed":["lollo"]},{"crossed":[]},{"crossed":[]},{"crossed":[]},{"crossed":[]}]}`
+  + `},"solved":["stroll-1"]}`
+
 // Takes steps in a browser of their own, and then puts what they saved in the tab's browser without
 // its hearing, as if the tab had been frozen meanwhile.
 pub fn behind_its_back(tab: BrowserTab, address: Str, steps: fn(BrowserTab)) {
@@ -131,9 +152,34 @@ pub fn pick_all(tab: BrowserTab, titles: [Str]) {
   for i, title in titles { tab.click("Day {i + 1}, {title}") }
 }
 
+pub fn solve(tab: BrowserTab, slug: Str) {
+  tab.visit("/?puzzle={slug}")
+  pick_all(tab, answer_to(slug))
+  expect text_of(tab, ".tally") == "Solved"
+}
+
+// Gives each a mark, and ends on the first screen.
+pub fn begin_strolls(tab: BrowserTab, numbers: [Int]) {
+  for number in numbers {
+    tab.visit("/?puzzle=stroll-{number}")
+    tab.click("Day 1, Lollo")
+  }
+
+  tab.click("All gardens")
+}
+
+// How Carry on lists those.
+pub fn strolls(numbers: [Int]) -> List<Text> { numbers.map(number => "Stroll no. {number} 1 of 5") }
+
 pub fn forget_garden(tab: BrowserTab, title: Str) {
   tab.click("Forget {title}")
   tab.click(css("dialog button", text: "Forget"))
+}
+
+// This goes by a link, since `visit` would load the page again and lose what isn't saved.
+pub fn go_and_forget(tab: BrowserTab, title: Str) {
+  tab.click("All gardens")
+  forget_garden(tab, title)
 }
 
 // In Fortnight no. 999, this misses both of the last day's bands.

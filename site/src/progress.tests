@@ -1,8 +1,8 @@
 import random
 import test_tabs { BrowserTab, css, wait }
 import ./helpers {
-  answer_to, behind_its_back, diary, forget_garden, id_of, notice, open_page, open_puzzle, pick_all,
-  row, stroll_1, stroll_2, stroll_940, text_of, to_win, unreadable,
+  answer_to, behind_its_back, diary, forget_garden, go_and_forget, id_of, notice, open_page,
+  open_puzzle, pick_all, row, stroll_2, stroll_940, text_of, to_win, unreadable,
 }
 
 with test_tabs
@@ -18,23 +18,6 @@ test "each puzzle keeps its own diary, through a reload" {
   tab.visit("/?puzzle=lesson-1")
   tab.reload()
   expect row(tab, 1) == "..O." and row(tab, 2) == ".x.."
-}
-
-test "the first screen counts what's solved, and offers the first garden that isn't" {
-  tab = open_puzzle("stroll-1")
-  pick_all(tab, stroll_1)
-  tab.click("Start over")
-  tab.visit("/?puzzle=lesson-1")
-  pick_all(tab, ["Iceberg", "Romaine", "Butterhead"])
-  tab.visit("/?puzzle=week-1")
-  tab.click("Day 1, Romaine")
-
-  tab.click("All gardens")
-  expect text_of(tab, ".levels b") == "Stroll no. 2 | Week no. 1 | Ramble no. 1 | Fortnight no. 1"
-  expect tab.texts(css(".words small"))[..2] == ["1 solved", "Adds diagonal bands"]
-  expect text_of(tab, ".done + b") == "One small bed" and text_of(tab, ".next b") == "Two stripes"
-  tab.click(css(".levels a:first-child"))
-  expect tab.title() == "Stroll no. 2 · Halfway to the Lettuce"
 }
 
 test "two tabs share a diary, and Undo in one can't erase the other's work" {
@@ -151,89 +134,6 @@ test "a puzzle that two tabs finish between them counts as solved" {
   tab.click("Day 3, Butterhead")
   tab.click("All gardens")
   expect text_of(tab, ".done + b") == "One small bed"
-}
-
-test "a tab that has a forgotten garden open shows a blank diary, with nothing to undo" {
-  set_time_limit(120s)
-  (first, second) = (open_puzzle("week-12"), open_page("/"))
-  pick_all(first, ["Romaine", "Iceberg"])
-  forget_garden(second, "Week no. 12")
-  expect diary(first, 7) == ["...."; 7] and first.is_disabled("Undo")
-  first.click("Day 7, Lollo")
-  expect diary(first, 7) == ["....", "....", "....", "....", "....", "....", "..O."]
-  expect text_of(second, ".carry-on a") == "Week no. 12 1 of 7"
-  first.click("Undo")
-  expect diary(first, 7) == ["...."; 7] and first.is_disabled("Undo")
-}
-
-test "forgetting one garden leaves a tab with another its marks, its hint and its Undo" {
-  set_time_limit(120s)
-  (first, second) = (open_puzzle("stroll-1"), open_puzzle("stroll-2"))
-  for button in ["Day 1, Lollo", "Hint"] { first.click(button) }
-  for button in ["Day 1, Lollo", "All gardens"] { second.click(button) }
-  forget_garden(second, "Stroll no. 2")
-  expect row(first, 1) == "..O." and first.is_visible("Clear day 1")
-  first.click("Undo")
-  expect row(first, 1) == "...."
-}
-
-// In each case, the tab's history holds a mark for a day that it shows as blank.
-test "a tab that missed the forgetting can't bring a mark back" {
-  set_time_limit(240s)
-  (before, after, last_day) = each(
-    ("Day 2, Iceberg", "Undo", "...."),
-    ("Start over", "Undo", "...."),
-    ("Undo", "Redo", "...."),
-    ("Start over", "Day 5, Lollo", "..O."),
-    ("Start over", "Hint", "...."),
-  )
-  tab = open_puzzle("stroll-1")
-  pick_all(tab, ["Romaine", "Iceberg"])
-  tab.click(before)
-  behind_its_back(tab, "/?puzzle=stroll-1", other => {
-    for button in ["Day 3, Lollo", "All gardens"] { other.click(button) }
-    forget_garden(other, "Stroll no. 1")
-  })
-
-  tab.click(after)
-  expect diary(tab, 5) == ["....", "....", "....", "....", last_day]
-  expect tab.is_disabled("Undo") and tab.is_disabled("Redo")
-}
-
-test "a tab whose marks couldn't be saved drops them too when their garden is forgotten" {
-  set_time_limit(120s)
-  (first, second) = (open_puzzle("stroll-1"), open_page("/"))
-  first.click("Day 1, Lollo")
-  first.set_storage_full(true)
-  first.click("Day 2, Lollo")
-  first.set_storage_full(false)
-  forget_garden(second, "Stroll no. 1")
-  expect diary(first, 5) == ["...."; 5] and first.is_disabled("Undo")
-  first.click("Day 5, Lollo")
-  first.reload()
-  expect diary(first, 4) == ["...."; 4]
-}
-
-test "a fresh attempt that couldn't be saved outlasts the forgetting of another garden" {
-  set_time_limit(120s)
-  (first, second) = (open_puzzle("stroll-1"), open_puzzle("stroll-2"))
-  for tab in [first, second] {
-    for button in ["Day 1, Lollo", "All gardens"] { tab.click(button) }
-  }
-
-  forget_garden(second, "Stroll no. 1")
-  first.visit("/?puzzle=stroll-1")
-  first.set_storage_full(true)
-  first.click("Day 2, Lollo")
-  first.set_storage_full(false)
-  forget_garden(second, "Stroll no. 2")
-  expect diary(first, 2) == ["....", "..O."]
-}
-
-// This goes by a link, since `visit` would load the page again and lose what isn't saved.
-fn go_and_forget(tab: BrowserTab, title: Str) {
-  tab.click("All gardens")
-  forget_garden(tab, title)
 }
 
 test "after a failed save and another tab's save, a tab's later work is all kept" {
@@ -370,29 +270,6 @@ test "between a hint and a solve in two tabs, the one that's saved first decides
   first.reload()
   expect text_of(first, ".tally, .star")
     == "Solved | Star {if is_solve_late { "lost" } else { "won" }}"
-}
-
-test "a late forgetting wipes another tab's marks, unless that has solved or forgotten the garden" {
-  set_time_limit(180s)
-  (first, second) = (open_puzzle("stroll-2"), open_page("/"))
-  first.click("Day 1, Butterhead")
-  first.set_storage_full(true)
-  go_and_forget(first, "Stroll no. 2")
-  first.set_storage_full(false)
-
-  move = each(Move.mark, Move.solve, Move.forget)
-  if move == :forget { forget_garden(second, "Stroll no. 2") }
-  second.visit("/?puzzle=stroll-2")
-  for day in 2..=if move == :solve { 5 } else { 2 } {
-    second.click("Day {day}, {stroll_2[day - 1]}")
-  }
-
-  first.click("Try again")
-  expect diary(second, 2) == match move {
-    :solve => ["...O", ".O.."]
-    :forget => ["....", ".O.."]
-    else => ["....", "...."]
-  }
 }
 
 test "Carry on has a late save's garden behind one that another tab has changed since" {

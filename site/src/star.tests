@@ -1,7 +1,7 @@
 import test_tabs { css }
 import ./helpers {
-  behind_its_back, ledger_key, notebook_key, open_page, open_puzzle, pick_all, row, stroll_1,
-  stroll_2, text_of, to_win,
+  behind_its_back, ledger_key, notebook_key, open_puzzle, pick_all, row, stroll_1, stroll_2,
+  text_of, to_win,
 }
 
 with test_tabs
@@ -69,20 +69,6 @@ test "a tab that's behind gets the hint that it pays for, about the diary as it 
   behind_its_back(tab, "/?puzzle=stroll-1", other => other.click("Day 2, Lollo"))
   tab.click("Hint")
   expect row(tab, 2) == "..O." and tab.is_visible("Clear day 2")
-}
-
-test "a garden with a diary from before there were stars can't earn one, even if it's blank" {
-  tab = open_page("/")
-  first_day = each(`{}`, `{"crossed":["lollo"]}`)
-  tab.store(
-    :local,
-    notebook_key,
-    `{"diaries":{"stroll-2":{"entries":[` + first_day + `,{},{},{},{}]}}}`,
-  )
-  tab.visit("/?puzzle=stroll-2")
-  expect text_of(tab, ".star") == "Star lost"
-  pick_all(tab, stroll_2)
-  expect text_of(tab, ".tally") == "Solved" and text_of(tab, ".star") == "Star lost"
 }
 
 test "damage to either saved value is reported, and doesn't forgive a hint" {
