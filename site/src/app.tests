@@ -1,10 +1,22 @@
-import test_tabs { BrowserTab, css }
+import test_tabs { BrowserTab, css, open_tab }
 import ./catalog { PuzzleId }
 import ./helpers { open_page, open_puzzle, pick_all, point_at, row, stroll_2, text_of }
 import ./setter { Level }
 import ./wording
 
 with test_tabs
+
+test "a link to no puzzle says so, and shows the list" {
+  tab = open_puzzle("week-1000")
+  expect tab.is_visible("That link doesn’t name a puzzle. Pick one from the list.")
+  expect tab.count(css(".levels a")) == 4
+}
+
+test "a link to no book says so, and shows the first screen" {
+  tab = open_tab("/?book={each("month", "lesson", "")}")
+  expect tab.is_visible("That link doesn’t name a book. Pick one from the list.")
+  expect tab.count(css(".levels a")) == 4
+}
 
 test "every screen fits a small phone" {
   tab = open_page(each("/", "/?puzzle=lesson-3", "/?puzzle=fortnight-1"))

@@ -93,12 +93,6 @@ test "the first screen leads to each book, and a garden to its own page, which B
   expect tab.count(css("header a")) == 1
 }
 
-test "a link to no book says so, and shows the first screen" {
-  tab = open_tab("/?book={each("month", "lesson", "")}")
-  expect tab.is_visible("That link doesn’t name a book. Pick one from the list.")
-  expect tab.count(css(".levels a")) == 4
-}
-
 // Setting a level's 999 puzzles would take minutes, so this runs out of time if the book does.
 test "with every garden begun, the book opens, and fits a small phone" {
   var diaries = List<Text>()

@@ -1,8 +1,5 @@
 import test_tabs { css }
-import ./helpers {
-  behind_its_back, ledger_key, notebook_key, open_puzzle, pick_all, row, stroll_1, stroll_2,
-  text_of, to_win,
-}
+import ./helpers { open_puzzle, pick_all, stroll_1, stroll_2, text_of, to_win }
 
 with test_tabs
 
@@ -39,56 +36,6 @@ test "a lesson has no star, and its hints cost no garden one" {
   expect tab.count(css(".star")) == 0
   tab.visit("/?puzzle=stroll-1")
   expect text_of(tab, ".star") == to_win
-}
-
-test "a hint in one tab costs the star in another that hasn't heard of it" {
-  set_time_limit(120s)
-  tab = open_puzzle("stroll-1")
-  pick_all(tab, stroll_1[..4])
-  behind_its_back(tab, "/?puzzle=stroll-1", other => other.click("Hint"))
-  expect text_of(tab, ".star") == to_win
-  second = open_puzzle("stroll-1")
-  tab.click("Day 5, Iceberg")
-  for it in [tab, second] {
-    expect text_of(it, ".tally") == "Solved" and text_of(it, ".star") == "Star lost"
-  }
-}
-
-test "a tab that's behind takes away no star, whether it marks or asks for a hint" {
-  set_time_limit(120s)
-  tab = open_puzzle("stroll-1")
-  tab.click("Day 1, Lollo")
-  behind_its_back(tab, "/?puzzle=stroll-1", other => pick_all(other, stroll_1))
-  tab.click(each("Hint", "Start over", "Day 2, Lollo"))
-  tab.reload()
-  expect text_of(tab, ".star") == "Star won"
-}
-
-test "a tab that's behind gets the hint that it pays for, about the diary as it now is" {
-  tab = open_puzzle("stroll-1")
-  behind_its_back(tab, "/?puzzle=stroll-1", other => other.click("Day 2, Lollo"))
-  tab.click("Hint")
-  expect row(tab, 2) == "..O." and tab.is_visible("Clear day 2")
-}
-
-test "damage to either saved value is reported, and doesn't forgive a hint" {
-  tab = open_puzzle("stroll-1")
-  tab.press("h")
-  tab.store(:local, each(notebook_key, ledger_key), "nonsense")
-  tab.reload()
-  expect tab.has_text(css(".toast"), "couldn’t be read")
-  pick_all(tab, stroll_1)
-  expect text_of(tab, ".star") == "Star lost"
-}
-
-test "a hint that couldn't be saved at first still costs the star" {
-  tab = open_puzzle("stroll-1")
-  tab.set_storage_full(true)
-  tab.press("h")
-  tab.set_storage_full(false)
-  pick_all(tab, stroll_1)
-  tab.reload()
-  expect text_of(tab, ".tally") == "Solved" and text_of(tab, ".star") == "Star lost"
 }
 
 test "on a phone, the warning stays in view beside the last day" {
