@@ -6,10 +6,24 @@ import ./wording
 
 with test_tabs
 
+const no_puzzle = "That link doesn’t name a puzzle. Pick one from the list."
+
 test "a link to no puzzle says so, and shows the list" {
   tab = open_puzzle("week-1000")
-  expect tab.is_visible("That link doesn’t name a puzzle. Pick one from the list.")
+  expect tab.is_visible(no_puzzle)
   expect tab.count(css(".levels a")) == 4
+}
+
+test "a link's puzzle comes before its book, and may have zeros before its number" {
+  tab = open_puzzle("week-012")
+  expect text_of(tab, "h1") == "Week no. 12"
+  tab.click("Day 1, Romaine")
+  tab.visit("/?puzzle=week-12&book=stroll")
+  expect text_of(tab, "h1, .tally, .toast") == "Week no. 12 | 1 of 7 days"
+  tab.visit("/?puzzle=week-0&book=stroll")
+  expect text_of(tab, "h1") == "The Stroll book" and tab.is_visible(no_puzzle)
+  tab.visit("/?puzzle=")
+  expect text_of(tab, "h1, .toast") == "Halfway to the Lettuce"
 }
 
 test "a link to no book says so, and shows the first screen" {

@@ -1,5 +1,5 @@
 import test_tabs
-import ./helpers { open_puzzle, pick_all, row, text_of }
+import ./helpers { open_puzzle, pick_all, row, text_of, to_win }
 
 with test_tabs
 
@@ -22,6 +22,25 @@ test "the keys go round the sightings both ways, change the tool, and ask for a 
   expect row(tab, 1) == "..x."
   tab.press("h")
   expect text_of(tab, ".coach p") == "Robin’s bed has more to say about day 3."
+}
+
+test "the keys change the tool, undo, redo and open the help, and none of that costs the star" {
+  tab = open_puzzle("stroll-2")
+  for (key, cell) in [("c", "Day 1, Lollo"), ("p", "Day 2, Iceberg")] {
+    tab.press(key)
+    tab.click(cell)
+  }
+
+  expect text_of(tab, ".tally") == "1 of 5 days"
+  tab.press("ctrl+z")
+  expect text_of(tab, ".tally") == "0 of 5 days"
+  tab.press("ctrl+shift+z")
+  expect text_of(tab, ".tally") == "1 of 5 days" and row(tab, 1) == "..x."
+
+  tab.press("?")
+  expect tab.is_visible("How to play")
+  tab.press("escape")
+  expect not tab.is_visible("How to play") and text_of(tab, ".star") == to_win
 }
 
 test "during the replay, the zoom's keys can't change the diary unseen" {

@@ -2,8 +2,9 @@
 import random
 import test_tabs { BrowserTab, css, wait }
 import ./helpers {
-  answer_to, behind_its_back, diary, forget_garden, go_and_forget, id_of, ledger_key, notebook_key,
-  notice, open_page, open_puzzle, pick_all, row, stroll_1, stroll_2, stroll_940, text_of, to_win,
+  answer_to, behind_its_back, counts_in_book, diary, forget_garden, go_and_forget, id_of,
+  ledger_key, notebook_key, notice, open_page, open_puzzle, pick_all, row, run_after_visit,
+  stroll_1, stroll_2, stroll_940, text_of, to_win,
 }
 
 with test_tabs
@@ -232,6 +233,21 @@ test "between a hint and a solve in two tabs, the one that's saved first decides
   first.reload()
   expect text_of(first, ".tally, .star")
     == "Solved | Star {if is_solve_late { "lost" } else { "won" }}"
+}
+
+test "a late solve keeps its star and its date, although it was started over and then hinted" {
+  set_time_limit(120s)
+  tab = open_puzzle("stroll-940")
+  tab.set_storage_full(true)
+  pick_all(tab, stroll_940)
+  for button in ["Start over", "Hint"] { tab.click(button) }
+  tab.set_storage_full(false)
+  pick_all(open_puzzle("stroll-1"), stroll_1)
+  tab.click("Try again")
+  tab.reload()
+  expect diary(tab, 5) == ["...."; 5] and text_of(tab, ".star") == "Star won"
+  expect run_after_visit(tab) == "Run: 1 day"
+  expect counts_in_book(tab, "stroll") == "2 starred | 0 solved | 0 begun | 997 new"
 }
 
 test "Carry on has a late save's garden behind one that another tab has changed since" {

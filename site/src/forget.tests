@@ -218,6 +218,25 @@ test "a tab whose marks couldn't be saved drops them too when their garden is fo
   expect diary(first, 4) == ["...."; 4]
 }
 
+test "a solve that couldn't be saved keeps its star and its date when its garden is forgotten" {
+  set_time_limit(120s)
+  first = open_puzzle("stroll-940")
+  pick_all(first, stroll_940[..2])
+  second = open_page("/")
+  first.set_storage_full(true)
+  for day in 3..=5 { first.click("Day {day}, {stroll_940[day - 1]}") }
+  first.set_storage_full(false)
+  forget_garden(second, "Stroll no. 940")
+  expect diary(first, 5) == ["...."; 5] and text_of(first, ".star") == "Star won"
+  expect first.is_visible(notice)
+
+  first.click("Try again")
+  first.reload()
+  expect diary(first, 5) == ["...."; 5]
+  first.click("All gardens")
+  expect text_of(first, ".today .state, .run b") == "Stroll no. 940 Starred | Run: 1 day"
+}
+
 test "a fresh attempt that couldn't be saved outlasts the forgetting of another garden" {
   set_time_limit(120s)
   (first, second) = (open_puzzle("stroll-1"), open_puzzle("stroll-2"))
