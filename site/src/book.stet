@@ -72,7 +72,7 @@ view GoTo(level: Level) {
       return
     }
 
-    router.push("?puzzle={PuzzleId.garden(level, number).slug()}")
+    router.push(PuzzleId.garden(level, number).address())
   }
 
   <form on.submit={go()}>
@@ -97,7 +97,7 @@ view Plot(level: Level, number: Number, state: State) {
   live id = PuzzleId.garden(level, number)
   live words = state_words(state, level)
 
-  <a class={class_of(state)} href="?puzzle={@id.slug()}" aria-label="{@id.title()}: {@words}">
+  <a class={class_of(state)} href={@id.address()} aria-label="{@id.title()}: {@words}">
     <b>"{number}"</b>
     if state is :begun(days) { <small>"{days} of {level.days()}"</small> }
     <StateIcon state={state}/>

@@ -24,6 +24,8 @@ pub fn PuzzleId.slug(self) -> Text {
   }
 }
 
+pub fn PuzzleId.address(self) -> Href { "?puzzle={@slug()}" }
+
 pub fn PuzzleId.parse(slug: Str) -> PuzzleId? {
   (name, some(digits)) = slug.cut('-') else return none
   number = try Number.of(try digits.parse_digits(10))

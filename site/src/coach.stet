@@ -59,7 +59,7 @@ fn address_after(id: PuzzleId) -> Href {
     }
   }
 
-  "?puzzle={next.slug()}"
+  next.address()
 }
 
 view Deduction(game: game, viewer: viewer, step: Step) {

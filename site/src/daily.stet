@@ -1,6 +1,6 @@
 // Each date has a garden, and dates on which that was solved make a run.
 import time { Date }
-import ./catalog { Number, gardens_per_level }
+import ./catalog { Number, PuzzleId, gardens_per_level }
 import ./setter { Level }
 
 // It has the last number.
@@ -8,6 +8,14 @@ const first_date = Date { year: 2027, month: 1, day: 1 }
 
 // From Monday to Sunday.
 const levels: List<Level> = [:stroll, :stroll, :week, :week, :ramble, :ramble, :fortnight]
+
+pub data DailyGarden { level: Level, number: Number }
+
+pub fn DailyGarden.id(self) -> PuzzleId { :garden(@level, @number) }
+
+pub fn garden_on(date: Date) -> DailyGarden {
+  DailyGarden { level: level_on(date), number: number_on(date) }
+}
 
 pub fn level_on(date: Date) -> Level {
   claim (result == :stroll) == (date.weekday() <= 2)

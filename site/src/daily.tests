@@ -1,5 +1,3 @@
-import ./catalog { PuzzleId }
-
 test "each date has its garden" {
   (text, title) = each(
     ("2026-12-31", "Week no. 1"),
@@ -11,7 +9,7 @@ test "each date has its garden" {
     ("2029-09-26", "Week no. 999"),
   )
   date = Date.parse(text) else panic("not a date")
-  expect PuzzleId.garden(level_on(date), number_on(date)).title() == title
+  expect garden_on(date).id().title() == title
 }
 
 test "a run ends today or yesterday, stops at a gap, and leaves out dates to come" {

@@ -69,7 +69,7 @@ pub fn Entry.toggle_cross(edit self, lettuce: Lettuce) {
   }
 }
 
-pub fn Diary.blank(days: Day) -> Diary { Diary { entries: List.filled(days, Entry {}) } }
+pub fn Diary.blank(days: Size) -> Diary { Diary { entries: List.filled(days, Entry {}) } }
 
 // This diary is the one that's saved, and `edited` is what a tab has made of the one that it `saw`.
 // The tab is behind if it has missed another's save.

@@ -2,11 +2,11 @@
 import json { Json }
 import time { Date }
 import ./catalog { PuzzleId }
-import ./diary { Diary, Entry }
+import ./diary { Diary }
 import ./garden { Day }
 import ./judge
 import ./ledger { Ledger }
-import ./notebook { Notebook, Save }
+import ./notebook { Notebook, Save, usable_or_blank }
 import ./puzzle { Puzzle }
 
 // How many times each garden has been forgotten, by its slug. A blank diary doesn't tell another
@@ -154,13 +154,7 @@ fn with_late_edits(newest: read Diary?, saw: read Diary?, late: Diary) -> Diary 
   if theirs == saw { return late }
   if late == saw { return theirs }
   days = late.entries.size
-  sized(theirs, days).with_edits(sized(saw, days), late)
-}
-
-// A saved diary with the wrong number of days is passed over.
-fn sized(diary: read Diary?, days: Size) -> Diary {
-  if diary is some(it) and it.entries.size == days { return it }
-  Diary { entries: List.filled(days, Entry {}) }
+  usable_or_blank(theirs, days).with_edits(usable_or_blank(saw, days), late)
 }
 
 // Two tabs' marks may solve a puzzle between them, although this tab's `own` didn't.

@@ -28,7 +28,6 @@ pub helper game(id: PuzzleId) {
 
   pub live is_solved = judge.is_solved(@puzzle, @diary)
   pub live star = progress.star_of(id)
-  pub live is_blank = @diary == Diary.blank(@puzzle.days())
 
   pub fn take_up(chosen: Tool) { @tool = chosen }
 

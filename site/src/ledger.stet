@@ -3,7 +3,7 @@
 import json { Json }
 import time { Date }
 import ./catalog { PuzzleId }
-import ./daily { level_on, number_on }
+import ./daily { garden_on, level_on, number_on }
 import ./notebook { Notebook, Past, Save }
 
 pub type Star = to_win | lost | won
@@ -96,10 +96,7 @@ pub fn Ledger.note_save(edit self, id: PuzzleId, save: Save, today: Date) {
   }
 
   star = @star_of(id, save.past) else return
-  if save.outcome == :solving and id == :garden(level_on(today), number_on(today)) {
-    @dates.add(today.day_number())
-  }
-
+  if save.outcome == :solving and id == garden_on(today).id() { @dates.add(today.day_number()) }
   if save.outcome != :unchanged { @turns[id.slug()] = @latest_turn() + 1 }
   @stars[id.slug()] = if star == :to_win and save.outcome == :solving { :won } else { star }
 }
@@ -109,7 +106,7 @@ pub fn Ledger.note_save(edit self, id: PuzzleId, save: Save, today: Date) {
 pub fn Ledger.add_late(edit self, saw: Ledger, late: Ledger, notebook: Notebook) {
   // A late star or hint counts just where the star was still to win.
   claim every slug: Text {
-    standing = star_for(old @stars.get(slug), notebook.past_at(slug))
+    standing = star_for(old @stars.get(slug), notebook.past_by_slug(slug))
     @stars.get(slug) == match late.stars.get(slug) {
       some(star) => some(if standing == :to_win { star } else { standing })
       none => old @stars.get(slug)
@@ -121,7 +118,7 @@ pub fn Ledger.add_late(edit self, saw: Ledger, late: Ledger, notebook: Notebook)
   }
 
   for slug, star in late.stars {
-    standing = star_for(@stars.get(slug), notebook.past_at(slug))
+    standing = star_for(@stars.get(slug), notebook.past_by_slug(slug))
     @stars[slug] = if standing == :to_win { star } else { standing }
   }
 

@@ -30,23 +30,32 @@ pub data Save { past: Past, outcome: Outcome }
 pub fn Notebook.new() -> Notebook { Notebook {} }
 
 // A saved diary with the wrong number of days can't be this puzzle's, so it's passed over.
+fn is_usable(saved: Diary, days: Size) -> Bool { saved.entries.size == days }
+
+pub fn usable_or_blank(saved: read Diary?, days: Size) -> Diary {
+  if saved is some(diary) and is_usable(diary, days) { diary } else { Diary.blank(days) }
+}
+
+pub fn Notebook.passes_over(self, id: PuzzleId, days: Day) -> Bool {
+  @diaries.get(id.slug()) is some(diary) and not is_usable(diary, days)
+}
+
 pub fn Notebook.diary_of(self, id: PuzzleId, days: Day) -> Diary {
   spec saved = @diaries.get(id.slug())
   claim result.entries.size == days
   claim if saved?.entries.size == days { result == saved } else { not result.has_a_mark() }
 
-  if @diaries.get(id.slug()) is some(diary) and diary.entries.size == days { return diary }
-  Diary.blank(days)
+  usable_or_blank(@diaries.get(id.slug()), days)
 }
 
 pub fn Notebook.past_of(self, id: PuzzleId) -> Past {
   claim (result == :solved) == @solved.has(id.slug())
   claim (result == :unplayed) == not (@solved.has(id.slug()) or @diaries.has(id.slug()))
 
-  @past_at(id.slug())
+  @past_by_slug(id.slug())
 }
 
-pub fn Notebook.past_at(self, slug: Str) -> Past {
+pub fn Notebook.past_by_slug(self, slug: Str) -> Past {
   if @solved.has(slug) { :solved } else if @diaries.has(slug) { :played } else { :unplayed }
 }
 

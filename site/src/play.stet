@@ -117,7 +117,11 @@ view Tools(game: game, viewer: viewer) {
     <IconButton label="Redo" disabled={not game.history.can_redo()} on.click={game.redo()}>
       <Icon name={icons.redo_2}/>
     </IconButton>
-    <IconButton label="Start over" disabled={game.is_blank} on.click={game.start_over()}>
+    <IconButton
+      label="Start over"
+      disabled={not game.diary.has_a_mark()}
+      on.click={game.start_over()}
+    >
       <Icon name={icons.eraser}/>
     </IconButton>
     <button

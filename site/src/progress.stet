@@ -99,9 +99,7 @@ pub fn today() -> Date {
 
 pub fn diary_of(id: PuzzleId, days: Day) -> Diary { @shown.notebook.diary_of(id, days) }
 
-pub fn is_passed_over(id: PuzzleId, days: Day) -> Bool {
-  @shown.notebook.diaries.get(id.slug()) is some(diary) and diary.entries.size != days
-}
+pub fn is_passed_over(id: PuzzleId, days: Day) -> Bool { @shown.notebook.passes_over(id, days) }
 
 // `edited` is what this tab has made of the diary that it `saw`.
 pub fn save(id: PuzzleId, puzzle: Puzzle, saw: Diary, edited: Diary) {

@@ -4,7 +4,7 @@ import widgets/dialog
 import widgets/toasts
 import ./book { StateIcon, book_address, state_words }
 import ./catalog { Lesson, PuzzleId }
-import ./daily { level_on, number_on }
+import ./daily { garden_on }
 import ./progress
 import ./setter { Level }
 
@@ -24,7 +24,7 @@ pub view Shelf() {
   <nav class="lessons" aria-label="Lessons">
     for lesson in Lesson.all {
       id = PuzzleId.lesson(lesson)
-      <a href="?puzzle={id.slug()}" class.next={@next_lesson == lesson}>
+      <a href={id.address()} class.next={@next_lesson == lesson}>
         <span class="token" class.done={progress.is_solved(lesson)}>
           if progress.is_solved(lesson) {
             <Icon name={icons.check}/><span class="sr-only">"Solved:"</span>
@@ -50,9 +50,8 @@ pub view Shelf() {
 
 view Today() {
   var date = progress.today()
-  live level = level_on(@date)
-  live id = PuzzleId.garden(@level, number_on(@date))
-  live state = progress.state_of(@level, number_on(@date))
+  live garden = garden_on(@date)
+  live state = progress.state_of(@garden.level, @garden.number)
 
   // It looks on each minute, since one long sleep would miss midnight if the device slept too, or
   // changed its zone.
@@ -65,11 +64,11 @@ view Today() {
 
   <h2>"Today’s garden"</h2>
   <div class="today">
-    <a id="todays-garden" href="?puzzle={@id.slug()}">
-      <span class="token days">"{@level.days()}" <small>"days"</small></span>
+    <a id="todays-garden" href={@garden.id().address()}>
+      <span class="token days">"{@garden.level.days()}" <small>"days"</small></span>
       <span class="state">
-        <b>{@id.title()}</b>
-        <small><StateIcon state={@state}/>{state_words(@state, @level)}</small>
+        <b>{@garden.id().title()}</b>
+        <small><StateIcon state={@state}/>{state_words(@state, @garden.level)}</small>
       </span>
     </a>
     <p class="run">
@@ -116,7 +115,7 @@ view CarryOn() {
       for garden in @begun key garden.id().slug() {
         id = garden.id()
         <div>
-          <a href="?puzzle={id.slug()}">
+          <a href={id.address()}>
             <span class="state">
               <b>{id.title()}</b>
               <small>"{garden.settled_days} of {garden.level.days()}"</small>
@@ -142,7 +141,7 @@ view LevelCard(level: Level) {
   live id = PuzzleId.garden(level, (@states.find_where(state => not state.is_solved()) else 0) + 1)
   live solved = @states.count(state => state.is_solved())
 
-  <a href="?puzzle={@id.slug()}">
+  <a href={@id.address()}>
     <span class="token days">"{level.days()}" <small>"days"</small></span>
     <span class="words">
       <b>{@id.title()}</b>
