@@ -159,17 +159,17 @@ that holds the diaries and the solves.
 
 | Progress, as each change is made | Where |
 |-|-|
-| A garden gets a star just when it's first solved with no hint on record, unless it had a diary that the ledger didn't know of. A save changes no other garden's star. | `Notebook.write`, `Ledger.note_save` |
+| A garden gets a star just when it's first solved with no hint on record, unless it had a diary that the ledger didn't know of. A save changes no other garden's star. | `Notebook.write`, `Ledger.note_write` |
 | Recording a hint loses a star that's still to win, and neither gives a star nor takes one that's won. The page tries to record each hint before it gives it. That the record is made and kept is only tested. | app.stet, `Ledger.note_hint` |
 | No change to the notebook or the ledger takes away a solve, a star, a counted date or the record of a hint. That a tab which is behind doesn't save over them is only tested. | `Notebook`, `Ledger` |
 | A garden is starred, solved, begun or new as defined above, and a book's counts have each garden once. | `state_of`, `counts_of` |
-| Carry on has the five begun gardens that come first, or all if there are fewer, in order. A save that changes a diary puts its garden first, and no other save or hint moves one. | `carry_on`, `Ledger.note_save` |
+| Carry on has the five begun gardens that come first, or all if there are fewer, in order. A save that changes a diary puts its garden first, and no other save or hint moves one. | `carry_on`, `Ledger.note_write` |
 | Forgetting leaves no mark in the diary, so a begun garden is then new. It leaves a solved puzzle alone. | `Notebook.forget`, `a_forgotten_garden_is_new` |
 | Wiping a forgotten garden's diary changes no other garden's diary or state. It changes no garden's star, whether that's won, lost or still to win. | `forgetting_changes_no_other_garden`, `forgetting_changes_no_star` |
 | The page doesn't forget a garden until a question has been answered yes. This doesn't cover a late save, which carries out an earlier forgetting. | app.stet |
 | The next garden has never been solved, and only solved ones are skipped. There's none just when all are solved. | `next_unsolved` |
 | Each date has the level and the number that are given above. | `level_on`, `number_on`, `the_number_falls_by_one_each_day` |
-| A date comes to count just when a change on that date solves its garden. The run is the dates in a row up to today, or up to yesterday. | `Ledger.note_save`, `run_of` |
+| A date comes to count just when a change on that date solves its garden. The run is the dates in a row up to today, or up to yesterday. | `Ledger.note_write`, `run_of` |
 
 | Joining a tab's unsaved work to what's saved | Where |
 |-|-|

@@ -36,7 +36,7 @@ task greet_screen {
   }
 }
 
-task report_damage {
+task report_unreadable_progress {
   run while progress.is_unreadable
 
   toasts.show(

@@ -6,7 +6,7 @@ import ./diary { Diary }
 import ./garden { Day }
 import ./judge
 import ./ledger { Ledger }
-import ./notebook { Notebook, Save, usable_or_blank }
+import ./notebook { Notebook, Written, usable_or_blank }
 import ./puzzle { Puzzle }
 
 // How many times each garden has been forgotten, by its slug. A blank diary doesn't tell another
@@ -37,8 +37,8 @@ pub fn Draft.write(
 ) {
   require saw.entries.size == puzzle.days() and edited.entries.size == puzzle.days()
 
-  save = @shown.notebook.write(id, puzzle, saw, edited)
-  @shown.ledger.note_save(id, save, today)
+  written = @shown.notebook.write(id, puzzle, saw, edited)
+  @shown.ledger.note_write(id, written, today)
 }
 
 // The garden is given a diary too, so that its star stays lost even if the ledger is damaged.
@@ -163,6 +163,6 @@ fn Papers.note_joint_solve(edit self, slug: Str, own: Diary, today: Date) {
   puzzle = id.puzzle()
   if own.trail() == puzzle.answer { return }
   if not judge.is_solved(puzzle, @notebook.diary_of(id, puzzle.days())) { return }
-  @ledger.note_save(id, Save { past: @notebook.past_of(id), outcome: :solving }, today)
+  @ledger.note_write(id, Written { past: @notebook.past_of(id), outcome: :solving }, today)
   @notebook.add_solve(slug)
 }

@@ -13,7 +13,7 @@ pub helper game(id: PuzzleId) {
   pub live diary = progress.diary_of(id, @puzzle.days())
   pub var tool = Tool.pick
   pub var history = undo.History<Diary>.new()
-  var last_saved = @diary
+  var last_written = @diary
 
   // A hint comes in two parts. It first says where to look, and then, if asked, what's there.
   pub var hint: Hint? = none
@@ -32,7 +32,7 @@ pub helper game(id: PuzzleId) {
   pub fn take_up(chosen: Tool) { @tool = chosen }
 
   pub fn mark(day: Day, lettuce: Lettuce, using: Tool) {
-    write(it => match using {
+    revise(it => match using {
       :pick => it.entries[day - 1].toggle_pick(lettuce)
       :cross => it.entries[day - 1].toggle_cross(lettuce)
     })
@@ -40,10 +40,10 @@ pub helper game(id: PuzzleId) {
 
   // Picks the first lettuce of `path` for `day`, the next for the day before, and so on.
   pub fn pick_back_from(day: Day, path: [Lettuce]) {
-    write(it => for i, lettuce in path { it.entries[day - i - 1].pick(lettuce) })
+    revise(it => for i, lettuce in path { it.entries[day - i - 1].pick(lettuce) })
   }
 
-  pub fn start_over() { write(it => it = Diary.blank(it.entries.size)) }
+  pub fn start_over() { revise(it => it = Diary.blank(it.entries.size)) }
 
   pub fn ask_for_hint() {
     // This comes first, since it may bring in another tab's marks.
@@ -56,7 +56,7 @@ pub helper game(id: PuzzleId) {
 
   pub fn follow_hint() {
     given = @hint else return
-    write(it => it = judge.followed(it, given))
+    revise(it => it = judge.followed(it, given))
   }
 
   // A hint is about the diary as it was, so it goes when that changes. If another tab made the
@@ -65,7 +65,7 @@ pub helper game(id: PuzzleId) {
     restart on @diary
 
     if @diary != @hinted_diary { @hint = none }
-    if @diary != @last_saved { @history.clear() }
+    if @diary != @last_written { @history.clear() }
   }
 
   // The history has a forgotten garden's marks, even if the diary was already blank here.
@@ -78,26 +78,26 @@ pub helper game(id: PuzzleId) {
   pub fn undo() {
     if progress.missed_forgetting(id) { return }
     var earlier = copy @diary
-    if @history.undo(edit earlier) { save(earlier) }
+    if @history.undo(edit earlier) { write(earlier) }
   }
 
   pub fn redo() {
     if progress.missed_forgetting(id) { return }
     var later = copy @diary
-    if @history.redo(edit later) { save(later) }
+    if @history.redo(edit later) { write(later) }
   }
 
   // Makes a change to the diary, as one step for Undo.
-  fn write(change: fn(edit Diary)) {
+  fn revise(change: fn(edit Diary)) {
     var changed = copy @diary
     change(edit changed)
     if changed == @diary { return }
     @history.record(@diary)
-    save(changed)
+    write(changed)
   }
 
-  fn save(changed: Diary) {
-    @last_saved = changed
-    progress.save(id, @puzzle, @diary, changed)
+  fn write(changed: Diary) {
+    @last_written = changed
+    progress.write(id, @puzzle, @diary, changed)
   }
 }

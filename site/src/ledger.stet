@@ -4,7 +4,7 @@ import json { Json }
 import time { Date }
 import ./catalog { PuzzleId }
 import ./daily { garden_on, level_on, number_on }
-import ./notebook { Notebook, Past, Save }
+import ./notebook { Notebook, Past, Written }
 
 pub type Star = to_win | lost | won
 
@@ -60,23 +60,23 @@ pub fn Ledger.note_hint(edit self, id: PuzzleId) {
   if id is :garden(_, _) and @stars.get(id.slug()) != :won { @stars[id.slug()] = :lost }
 }
 
-pub fn Ledger.note_save(edit self, id: PuzzleId, save: Save, today: Date) {
-  spec was = old @star_of(id, save.past)
-  claim @star_of(id, save.past)
-    == if was == :to_win and save.outcome == :solving { some(:won) } else { was }
+pub fn Ledger.note_write(edit self, id: PuzzleId, written: Written, today: Date) {
+  spec was = old @star_of(id, written.past)
+  claim @star_of(id, written.past)
+    == if was == :to_win and written.outcome == :solving { some(:won) } else { was }
   claim every slug: Text {
     slug == id.slug() or @stars.get(slug) == old @stars.get(slug)
   }
 
   // A star comes just with a garden's first solve, and never after a hint or with an older diary.
   spec recorded = old @stars.get(id.slug())
-  spec is_unaided = recorded == :to_win or (recorded is none and save.past == :unplayed)
-  spec is_first_solve = save.outcome == :solving and save.past != :solved
+  spec is_unaided = recorded == :to_win or (recorded is none and written.past == :unplayed)
+  spec is_first_solve = written.outcome == :solving and written.past != :solved
   claim (@stars.get(id.slug()) == :won)
     == (recorded == :won or (id is :garden(_, _) and is_first_solve and is_unaided))
 
   // A change puts its garden ahead of every other, and nothing else moves one.
-  spec is_change = id is :garden(_, _) and save.outcome != :unchanged
+  spec is_change = id is :garden(_, _) and written.outcome != :unchanged
   claim every slug: Text {
     if is_change and slug == id.slug() {
       @turns.has(slug)
@@ -92,13 +92,13 @@ pub fn Ledger.note_save(edit self, id: PuzzleId, save: Save, today: Date) {
   claim every date: Int {
     @dates.has(date)
       == (old @dates.has(date)
-        or (date == today.day_number() and is_todays and save.outcome == :solving))
+        or (date == today.day_number() and is_todays and written.outcome == :solving))
   }
 
-  star = @star_of(id, save.past) else return
-  if save.outcome == :solving and id == garden_on(today).id() { @dates.add(today.day_number()) }
-  if save.outcome != :unchanged { @turns[id.slug()] = @latest_turn() + 1 }
-  @stars[id.slug()] = if star == :to_win and save.outcome == :solving { :won } else { star }
+  star = @star_of(id, written.past) else return
+  if written.outcome == :solving and id == garden_on(today).id() { @dates.add(today.day_number()) }
+  if written.outcome != :unchanged { @turns[id.slug()] = @latest_turn() + 1 }
+  @stars[id.slug()] = if star == :to_win and written.outcome == :solving { :won } else { star }
 }
 
 // A tab has made `late` of the ledger that it `saw`. This one has been saved since, with

@@ -69,7 +69,7 @@ test "stars, states, dates and Carry on agree with the story of two tabs" (
           else => edited = copy blank
         }
 
-        ledger.note_save(id, notebook.write(id, puzzle, saw, edited), today)
+        ledger.note_write(id, notebook.write(id, puzzle, saw, edited), today)
         seen[tab] = notebook
 
         after = notebook.diary_of(id, 5)

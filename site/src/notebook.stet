@@ -22,10 +22,10 @@ pub Notebook is Json
 // How far a puzzle has ever been taken. One that's `played` has a diary, which may be blank.
 pub type Past = unplayed | played | solved
 
-// What a save did to a diary. `solving` takes it from unsolved to solved.
+// What a write did to a diary. `solving` takes it from unsolved to solved.
 pub type Outcome = unchanged | changed | solving
 
-pub data Save { past: Past, outcome: Outcome }
+pub data Written { past: Past, outcome: Outcome }
 
 pub fn Notebook.new() -> Notebook { Notebook {} }
 
@@ -85,7 +85,13 @@ pub fn Notebook.forget(edit self, id: PuzzleId) -> Bool {
 }
 
 // `edited` is what a tab has made of the diary that it `saw`.
-pub fn Notebook.write(edit self, id: PuzzleId, puzzle: Puzzle, saw: Diary, edited: Diary) -> Save {
+pub fn Notebook.write(
+  edit self,
+  id: PuzzleId,
+  puzzle: Puzzle,
+  saw: Diary,
+  edited: Diary,
+) -> Written {
   require saw.entries.size == puzzle.days() and edited.entries.size == puzzle.days()
   spec was = old @diary_of(id, puzzle.days())
   spec merged = was.with_edits(saw, edited)
@@ -114,7 +120,7 @@ pub fn Notebook.write(edit self, id: PuzzleId, puzzle: Puzzle, saw: Diary, edite
 
   if is_solved { @solved.add(id.slug()) }
   @diaries[id.slug()] = diary
-  Save { past, outcome }
+  Written { past, outcome }
 }
 
 // These two are for work that's saved late, which has been through `write` or `forget` already.

@@ -26,7 +26,7 @@ pub view Play(id: PuzzleId) {
     if @playing.is_solved { @looking.replay() } else { @looking.stop_at(none) }
   }
 
-  task report_damage {
+  task report_passed_over_diary {
     run while progress.is_passed_over(id, @playing.puzzle.days())
 
     toasts.show("This puzzle’s saved diary couldn’t be read.", kind: :warning, duration: 0s)

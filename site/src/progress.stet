@@ -102,7 +102,7 @@ pub fn diary_of(id: PuzzleId, days: Day) -> Diary { @shown.notebook.diary_of(id,
 pub fn is_passed_over(id: PuzzleId, days: Day) -> Bool { @shown.notebook.passes_over(id, days) }
 
 // `edited` is what this tab has made of the diary that it `saw`.
-pub fn save(id: PuzzleId, puzzle: Puzzle, saw: Diary, edited: Diary) {
+pub fn write(id: PuzzleId, puzzle: Puzzle, saw: Diary, edited: Diary) {
   change(it => it.write(id, puzzle, saw, edited, today()))
 }
 

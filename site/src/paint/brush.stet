@@ -49,6 +49,8 @@ pub fn Brush.prepare(self) {
   }
 }
 
+// A pen that's new or has been reset has a scale of 1, and only `prepare` gives it a lasting one.
+// So this tells even in a browser that doesn't report a restart.
 pub fn Brush.is_prepared(self) -> Bool { @pen.get_transform().a == sharpness }
 
 pub table color_of(lettuce: Lettuce) -> Literal {

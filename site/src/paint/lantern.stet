@@ -21,9 +21,9 @@ pub data Lens {
 }
 
 pub fn paint_lens(brush: Brush, lens: Lens) {
-  last_day = lens.sighting.first_day()
-  larger = lens.tiles.filter(tile => tile.day > last_day)
-  smallest = lens.tiles.filter(tile => tile.day == last_day)
+  first_day = lens.sighting.first_day()
+  larger = lens.tiles.filter(tile => tile.day > first_day)
+  smallest = lens.tiles.filter(tile => tile.day == first_day)
 
   // The player reasons from the smallest squares. While a larger quarter's lettuce is big enough to
   // hide one, it goes under them.
