@@ -1,24 +1,10 @@
 // A tab's progress while some of it isn't saved, and how that's joined to what other tabs save.
-import json { Json }
 import time { Date }
 import ./catalog { PuzzleId }
 import ./diary { Diary }
 import ./garden { Day }
-import ./judge
-import ./ledger { Ledger }
-import ./notebook { Notebook, Written, usable_or_blank }
+import ./papers { Papers }
 import ./puzzle { Puzzle }
-
-// How many times each garden has been forgotten, by its slug. A blank diary doesn't tell another
-// tab that. It's saved apart, or a tab that runs an older page would drop it.
-pub data Forgettings { times: Map<Text, Int> = Map() }
-
-pub Forgettings is Json
-
-pub fn Forgettings.of(self, slug: Str) -> Int { @times.get(slug) else 0 }
-
-// The three values that the browser keeps.
-pub data Papers { notebook: Notebook, ledger: Ledger, forgettings: Forgettings }
 
 // `shown` is what the tab has made of the papers that it last knew to be `saved`. On the way, it
 // wiped the diaries of the gardens in `forgotten`.
@@ -61,6 +47,14 @@ pub fn Draft.forget(edit self, id: PuzzleId) -> Bool {
 fn Draft.is_overtaken(self, newest: Papers, slug: Str) -> Bool {
   newest.forgettings.of(slug) > @saved.forgettings.of(slug)
     or (newest.notebook.solved.has(slug) and not @saved.notebook.solved.has(slug))
+}
+
+// What becomes of this tab's diary of a puzzle, when it's joined to what's been saved since.
+type Fate = dropped | kept_whole | merged
+
+fn Draft.fate_of(self, newest: Papers, slug: Str) -> Fate {
+  if @is_overtaken(newest, slug) { return :dropped }
+  if @forgotten.has(slug) { :kept_whole } else { :merged }
 }
 
 // The same work, as if it had come after all that's now saved.
@@ -126,43 +120,30 @@ pub fn Draft.after(self, newest: Papers, today: Date) -> Draft {
   }
 
   var joined = Draft(newest)
-  edit papers = joined.shown
-  papers.ledger.add_late(@saved.ledger, @shown.ledger, newest.notebook)
-  for slug in @shown.notebook.solved { papers.notebook.add_solve(slug) }
-
-  for slug, diary in @shown.notebook.diaries {
-    if @is_overtaken(newest, slug) { continue }
-    if @forgotten.has(slug) {
-      papers.notebook.put(slug, diary)
-      papers.forgettings.times[slug] = @shown.forgettings.of(slug)
-      joined.forgotten.add(slug)
-      continue
+  joined.shown.ledger.add_late(@saved.ledger, @shown.ledger, newest.notebook)
+  joined.shown.notebook.add_late_solves(@shown.notebook)
+  for slug, _ in @shown.notebook.diaries {
+    match @fate_of(newest, slug) {
+      :dropped => {}
+      :kept_whole => joined.add_late_forgetting(self, slug)
+      :merged => joined.add_late_marks(self, slug, today)
     }
-
-    theirs: read Diary? = newest.notebook.diaries.get(slug)
-    merged = with_late_edits(theirs, @saved.notebook.diaries.get(slug), diary)
-    papers.notebook.put(slug, merged)
-    if merged != diary and merged != theirs { papers.note_joint_solve(slug, diary, today) }
   }
 
   joined
 }
 
-// A tab has made `late` of the diary that it `saw`, and `newest` has been saved since.
-fn with_late_edits(newest: read Diary?, saw: read Diary?, late: Diary) -> Diary {
-  theirs = newest else return late
-  if theirs == saw { return late }
-  if late == saw { return theirs }
-  days = late.entries.size
-  usable_or_blank(theirs, days).with_edits(usable_or_blank(saw, days), late)
+// The diary that `late` has had since it forgot the garden replaces the saved one, marks and all.
+fn Draft.add_late_forgetting(edit self, late: Draft, slug: Str) {
+  @shown.notebook.take_late_diary(slug, late.shown.notebook)
+  @shown.forgettings.times[slug] = late.shown.forgettings.of(slug)
+  @forgotten.add(slug)
 }
 
-// Two tabs' marks may solve a puzzle between them, although this tab's `own` didn't.
-fn Papers.note_joint_solve(edit self, slug: Str, own: Diary, today: Date) {
-  id = PuzzleId.parse(slug) else return
-  puzzle = id.puzzle()
-  if own.trail() == puzzle.answer { return }
-  if not judge.is_solved(puzzle, @notebook.diary_of(id, puzzle.days())) { return }
-  @ledger.note_write(id, Written { past: @notebook.past_of(id), outcome: :solving }, today)
-  @notebook.add_solve(slug)
+// The ledger has each tab's own writes already, so it only lacks a solve that they make together.
+fn Draft.add_late_marks(edit self, late: Draft, slug: Str, today: Date) {
+  merge = @shown.notebook.merge_late_diary(slug, late.saved.notebook, late.shown.notebook)
+  if merge is some((id, written)) and written.outcome == :solving {
+    @shown.ledger.note_write(id, written, today)
+  }
 }

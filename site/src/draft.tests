@@ -1,5 +1,8 @@
 import ./catalog { Number }
 import ./garden { Lettuce }
+import ./ledger { Ledger }
+import ./notebook { Notebook }
+import ./papers { Forgettings }
 
 type Index = Int where 0 <= it <= 1
 

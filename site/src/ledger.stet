@@ -123,12 +123,18 @@ pub fn Ledger.add_late(edit self, saw: Ledger, late: Ledger, notebook: Notebook)
   }
 
   for date in late.dates { @dates.add(date) }
+  @add_late_turns(saw, late)
+}
 
-  // A tab looks at what's saved before each change, so the turns that it hasn't seen came later.
-  lead = max(late.latest_turn() - saw.latest_turn(), 0)
+// Both tabs have counted on from the last turn in `saw`, so their new turns overlap. The late tab
+// looked at what was saved before each of its changes, so the other's came after them all, and move
+// up to make room. If each took two turns after the 7th, the other's 8 and 9 become 10 and 11.
+fn Ledger.add_late_turns(edit self, saw: Ledger, late: Ledger) {
+  late_turns_taken = max(late.latest_turn() - saw.latest_turn(), 0)
   var turns = late.turns
   for slug, turn in @turns {
-    if saw.turns.get(slug) != turn { turns[slug] = turn + lead }
+    is_unseen = saw.turns.get(slug) != turn
+    if is_unseen { turns[slug] = turn + late_turns_taken }
   }
 
   @turns = turns

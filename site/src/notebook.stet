@@ -32,7 +32,7 @@ pub fn Notebook.new() -> Notebook { Notebook {} }
 // A saved diary with the wrong number of days can't be this puzzle's, so it's passed over.
 fn is_usable(saved: Diary, days: Size) -> Bool { saved.entries.size == days }
 
-pub fn usable_or_blank(saved: read Diary?, days: Size) -> Diary {
+fn usable_or_blank(saved: read Diary?, days: Size) -> Diary {
   if saved is some(diary) and is_usable(diary, days) { diary } else { Diary.blank(days) }
 }
 
@@ -108,21 +108,58 @@ pub fn Notebook.write(
   }
 
   (past, before) = (@past_of(id), @diary_of(id, puzzle.days()))
-  diary = before.with_edits(saw, edited)
-  is_solved = judge.is_solved(puzzle, diary)
-  outcome: Outcome = if diary == before {
-    :unchanged
-  } else if is_solved and not judge.is_solved(puzzle, before) {
-    :solving
-  } else {
-    :changed
-  }
-
-  if is_solved { @solved.add(id.slug()) }
-  @diaries[id.slug()] = diary
-  Written { past, outcome }
+  @diaries[id.slug()] = before.with_edits(saw, edited)
+  Written { past, outcome: @judge_change(id, puzzle, before) }
 }
 
-// These two are for work that's saved late, which has been through `write` or `forget` already.
-pub fn Notebook.put(edit self, slug: Str, diary: Diary) { @diaries[slug] = diary }
-pub fn Notebook.add_solve(edit self, slug: Str) { @solved.add(slug) }
+// Says what the puzzle's diary has come to since it was `before`, and notes it if it's solved.
+fn Notebook.judge_change(edit self, id: PuzzleId, puzzle: Puzzle, before: Diary) -> Outcome {
+  require before.entries.size == puzzle.days()
+
+  diary = @diary_of(id, puzzle.days())
+  is_solved = judge.is_solved(puzzle, diary)
+  if is_solved { @solved.add(id.slug()) }
+  if diary == before { return :unchanged }
+  if is_solved and not judge.is_solved(puzzle, before) { :solving } else { :changed }
+}
+
+// The rest is for work that's saved late. It can only be taken from another notebook, `late`, where
+// it has been through `write` or `forget`.
+pub fn Notebook.add_late_solves(edit self, late: Notebook) {
+  for slug in late.solved { @solved.add(slug) }
+}
+
+pub fn Notebook.take_late_diary(edit self, slug: Str, late: Notebook) {
+  if late.diaries.get(slug) is some(diary) { @diaries[slug] = diary }
+}
+
+// A tab has made `late` of the notebook that it `saw`, and this one has been saved since. If the
+// merged diary is one that neither tab had, this gives what it does to the late tab's, as a write.
+pub fn Notebook.merge_late_diary(
+  edit self,
+  slug: Str,
+  saw: Notebook,
+  late: Notebook,
+) -> (PuzzleId, Written)? {
+  own = try late.diaries.get(slug)
+  merged = with_late_edits(@diaries.get(slug), saw.diaries.get(slug), own)
+
+  // A diary that either tab had was judged when it was written, and its solve has its own date.
+  // Judging it again would also mean setting its puzzle, which is slow.
+  is_judged = merged == own or merged == @diaries.get(slug)
+  @diaries[slug] = merged
+  if is_judged { return none }
+
+  id = try PuzzleId.parse(slug)
+  (past, puzzle) = (@past_of(id), id.puzzle())
+  (id, Written { past, outcome: @judge_change(id, puzzle, late.diary_of(id, puzzle.days())) })
+}
+
+// A tab has made `late` of the diary that it `saw`, and `newest` has been saved since.
+fn with_late_edits(newest: read Diary?, saw: read Diary?, late: Diary) -> Diary {
+  theirs = newest else return late
+  if theirs == saw { return late }
+  if late == saw { return theirs }
+  days = late.entries.size
+  usable_or_blank(theirs, days).with_edits(usable_or_blank(saw, days), late)
+}

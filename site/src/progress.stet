@@ -7,10 +7,11 @@ import time { Date }
 import ./catalog { Lesson, Number, PuzzleId }
 import ./daily
 import ./diary { Diary }
-import ./draft { Draft, Forgettings, Papers }
+import ./draft { Draft }
 import ./garden { Day }
 import ./ledger { Ledger, Star }
 import ./notebook { Notebook }
+import ./papers { Forgettings, Papers }
 import ./puzzle { Puzzle }
 import ./setter { Level }
 import ./states { Begun, State }
