@@ -12,7 +12,9 @@ import ./judge
 import ./paint/lettering { CanvasLettering, Lettering }
 import ./play { Play }
 import ./progress
+import ./saving
 import ./setter { Level }
+import ./slots
 
 with Lettering = CanvasLettering {}
 
@@ -37,7 +39,7 @@ task greet_screen {
 }
 
 task report_unreadable_progress {
-  run while progress.is_unreadable
+  run while slots.is_unreadable
 
   toasts.show(
     "Your saved progress couldn’t be read, so some or all of it is missing.",
@@ -48,8 +50,8 @@ task report_unreadable_progress {
 
 // It comes back with each save that fails, and goes with the first that works.
 task report_unsaved {
-  run while not progress.is_saved
-  restart on progress.failed_saves
+  run while not saving.is_saved
+  restart on saving.failed_saves
 
   is_asked = await toasts.show_with_button(
     "Your changes couldn't be saved on this device.",
@@ -57,7 +59,7 @@ task report_unsaved {
     kind: :error,
     duration: 0s,
   )
-  if is_asked { progress.try_again() }
+  if is_asked { saving.try_again() }
 }
 
 view Page() {

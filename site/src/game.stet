@@ -5,6 +5,7 @@ import ./diary { Diary }
 import ./garden { Day, Lettuce }
 import ./judge { Hint, Step }
 import ./progress
+import ./saving
 
 pub type Tool = pick | cross
 
@@ -76,13 +77,13 @@ pub helper game(id: PuzzleId) {
   }
 
   pub fn undo() {
-    if progress.missed_forgetting(id) { return }
+    if saving.catch_up_on_forgetting(id) { return }
     var earlier = copy @diary
     if @history.undo(edit earlier) { write(earlier) }
   }
 
   pub fn redo() {
-    if progress.missed_forgetting(id) { return }
+    if saving.catch_up_on_forgetting(id) { return }
     var later = copy @diary
     if @history.redo(edit later) { write(later) }
   }

@@ -3,6 +3,7 @@ import icons { Icon }
 import widgets/dialog
 import widgets/toasts
 import ./book { StateIcon, book_address, state_words }
+import ./calendar { today }
 import ./catalog { Lesson, PuzzleId }
 import ./daily { garden_on }
 import ./progress
@@ -49,7 +50,7 @@ pub view Shelf() {
 }
 
 view Today() {
-  var date = progress.today()
+  var date = today()
   live garden = garden_on(@date)
   live state = progress.state_of(@garden.level, @garden.number)
 
@@ -58,7 +59,7 @@ view Today() {
   task follow_calendar {
     loop {
       await sleep(1m - Duration.from_ms(Clock.now().ms().floor_mod(1m.ms())))
-      @date = progress.today()
+      @date = today()
     }
   }
 
