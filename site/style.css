@@ -47,8 +47,6 @@ h2 { font-family: var(--font-heading) }
 
 .under-stage b { margin-inline-end: 0.35rem }
 
-.lettuce { width: 1.6rem; height: 1.6rem; flex: none }
-
 @media (max-width: 820px) {
   .screen { padding-inline: 0.75rem }
 }

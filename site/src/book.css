@@ -26,9 +26,6 @@ form p { grid-column: 1 / -1 }
 .begun { border: 1px dashed var(--lamp-edge); background: var(--lamp) }
 .new b { font-weight: 400 }
 
-.gold { display: flex }
-.gold :global(svg) { color: #b9860f; fill: #f5c531 }
-
 @media (max-width: 640px) {
   .numbers { grid-template-columns: repeat(5, minmax(0, 1fr)) }
   .counts { flex-basis: 100%; display: grid; grid-template-columns: 1fr 1fr }

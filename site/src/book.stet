@@ -6,6 +6,7 @@ import extra/data_table/pagination { Pagination }
 import ./catalog { Number, PuzzleId, gardens_per_level }
 import ./progress
 import ./setter { Level }
+import ./state_label { StateIcon, state_words }
 import ./states { State, counts_of }
 
 const page_size = 100
@@ -109,21 +110,4 @@ table class_of(state: State) -> Literal {
   :solved   => "solved"
   :begun(_) => "begun"
   :new      => "new"
-}
-
-pub fn state_words(state: State, level: Level) -> Text {
-  match state {
-    :starred => "Starred"
-    :solved => "Solved"
-    :begun(days) => "Begun, {days} of {level.days()}"
-    :new => "New"
-  }
-}
-
-pub view StateIcon(state: State) {
-  match state {
-    :starred => <span class="gold"><Icon name={icons.star}/></span>
-    :solved => <Icon name={icons.check}/>
-    else => {}
-  }
 }

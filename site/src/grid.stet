@@ -5,7 +5,7 @@ import ./chip { Chip }
 import ./game { game }
 import ./garden { Day, Lettuce }
 import ./judge
-import ./stage { LettuceIcon }
+import ./lettuce_icon { LettuceIcon }
 import ./viewer { viewer }
 
 pub view Grid(game: game, viewer: viewer) {

@@ -1,8 +1,9 @@
 // The first screen, where a visitor leads the snail by hand and sees the quarters nest.
 import ./garden { Lettuce, max_days, resting_place }
+import ./lettuce_icon { LettuceIcon }
 import ./paint/trail { Trail }
 import ./shelf { Shelf }
-import ./stage { LettuceIcon, Stage }
+import ./stage { Stage }
 
 // The list reads back this many days, which are the quarters that are large enough to see.
 const ranks: List<Text> = ["Largest quarter", "The one inside it", "The one inside that"]

@@ -2,7 +2,8 @@
 import icons { Icon }
 import ./game { game }
 import ./judge
-import ./stage { LettuceIcon, Stage }
+import ./lettuce_icon { LettuceIcon }
+import ./stage { Stage }
 import ./viewer { viewer }
 import ./wording
 

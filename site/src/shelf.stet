@@ -2,12 +2,13 @@
 import icons { Icon }
 import widgets/dialog
 import widgets/toasts
-import ./book { StateIcon, book_address, state_words }
+import ./book { book_address }
 import ./calendar { today }
 import ./catalog { Lesson, PuzzleId }
 import ./daily { garden_on }
 import ./progress
 import ./setter { Level }
+import ./state_label { StateIcon, state_words }
 
 table blurb(level: Level) -> Str {
   :stroll    => "Stripes and beds"

@@ -81,7 +81,3 @@ fn spot_at(event: PointerEvent) -> Spot? {
   scale = picture_size / event.width
   spot_under(Pixel { x: event.x * scale, y: event.y * scale })
 }
-
-pub view LettuceIcon(lettuce: Lettuce) {
-  <img class="lettuce" src="/lettuces/{lettuce.name}.svg" alt="" draggable="false"/>
-}
