@@ -3,6 +3,7 @@
 header { display: grid; gap: 0.75rem }
 
 h1 { font-size: clamp(1.9rem, 4vw, 2.8rem); line-height: 1.1 }
+.side :global(h2) { margin-block-start: 0.6rem; font-size: 1.25rem }
 
 .lead { font-size: 1.1rem }
 

@@ -1,9 +1,11 @@
 // The first screen, where a visitor leads the snail by hand and sees the quarters nest.
+import ./carry_on { CarryOn }
 import ./garden { Lettuce, max_days, resting_place }
 import ./lettuce_icon { LettuceIcon }
 import ./paint/trail { Trail }
 import ./shelf { Shelf }
 import ./stage { Stage }
+import ./today { Today }
 
 // The list reads back this many days, which are the quarters that are large enough to see.
 const ranks: List<Text> = ["Largest quarter", "The one inside it", "The one inside that"]
@@ -39,6 +41,8 @@ pub view Home() {
     </section>
     <section class="side">
       <Reading trail={@trail}/>
+      <Today/>
+      <CarryOn/>
       <Shelf/>
     </section>
   </main>

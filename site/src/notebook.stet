@@ -126,7 +126,10 @@ fn Notebook.judge_change(edit self, id: PuzzleId, puzzle: Puzzle, before: Diary)
 // The rest is for work that's saved late. It can only be taken from another notebook, `late`, where
 // it has been through `write` or `forget`.
 pub fn Notebook.add_late_solves(edit self, late: Notebook) {
-  claim every slug: Text { @solved.has(slug) == (old @solved.has(slug) or late.solved.has(slug)) }
+  claim every slug: Text {
+    @solved.has(slug) == (old @solved.has(slug) or late.solved.has(slug))
+  }
+
   claim identical(@diaries, old @diaries)
 
   for slug in late.solved { @solved.add(slug) }
@@ -144,7 +147,9 @@ pub fn Notebook.merge_late_diary(
   saw: Notebook,
   late: Notebook,
 ) -> (PuzzleId, Written)? {
-  claim every other: Text { other == slug or @diaries.get(other) == old @diaries.get(other) }
+  claim every other: Text {
+    other == slug or @diaries.get(other) == old @diaries.get(other)
+  }
 
   // A diary that nobody else has changed is the late tab's, whole.
   claim if late.diaries.has(slug) and old @diaries.get(slug) == saw.diaries.get(slug) {
