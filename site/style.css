@@ -10,6 +10,7 @@
   --rule: light-dark(#e0d6b8, #3a4634);
   --lamp: light-dark(#fdf0bf, #3f3f1e);
   --lamp-edge: light-dark(#b9860f, #e8c65a);
+  --hedge: #17331f; /* paint/scenery.stet has the same green. */
 }
 
 html, body { background: var(--paper) }

@@ -21,7 +21,7 @@ form p { grid-column: 1 / -1 }
 .numbers small { color: inherit; font-size: 0.72rem; white-space: nowrap }
 
 .starred, .solved, .begun, .new { border: 1px solid var(--rule); border-radius: 8px; background: var(--sheet); color: var(--foreground) }
-.starred { border-color: var(--lamp-edge); background: #17331f; color: #ffeb8a }
+.starred { border-color: var(--lamp-edge); background: var(--hedge); color: #ffeb8a }
 .solved { border-color: #3c8a45; background: color-mix(in srgb, #3c8a45 22%, var(--sheet)) }
 .begun { border: 1px dashed var(--lamp-edge); background: var(--lamp) }
 .new b { font-weight: 400 }

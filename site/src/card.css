@@ -32,5 +32,5 @@ a:hover, .with-button:has(a:hover) { border-color: var(--primary); translate: 0 
   text-align: center;
 }
 
-.token.days { width: 2.8rem; height: 2.8rem; border-radius: 8px; background: #17331f; color: #ffeb8a; font-size: 1.15rem }
+.token.days { width: 2.8rem; height: 2.8rem; border-radius: 8px; background: var(--hedge); color: #ffeb8a; font-size: 1.15rem }
 .token small { color: inherit; font-size: 0.68rem; font-weight: 400 }

@@ -18,7 +18,7 @@
 .sighting:hover { border-color: var(--lamp-edge) }
 .sighting[aria-pressed="true"] {
   border-color: var(--lamp-edge);
-  background: #17331f;
+  background: var(--hedge);
   box-shadow: 0 0 0 2px var(--lamp-edge);
   color: #ffeb8a;
 }

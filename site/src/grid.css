@@ -11,11 +11,13 @@
   background: var(--sheet);
 }
 
-/* The hint's card lies over the foot of the diary, so scrolling to a row leaves room for it. */
-.diary :global(button) { scroll-margin-block-end: 8rem }
+/* The hint's card lies over the foot of the diary, so scrolling to a row leaves room for it. It's
+   tallest on the smallest phone, when it rules out three lettuces. */
+.diary :global(button) {
+  scroll-margin-block-end: 8rem;
 
-@media (pointer: coarse) {
-  .diary :global(button) { scroll-margin-block-end: 8.5rem }
+  /* A finger's button makes the card 12 pixels taller. */
+  @media (pointer: coarse) { scroll-margin-block-end: 8.5rem }
 }
 
 th, td { height: auto; padding: 0; border: 0; background: none; text-align: center; vertical-align: middle }

@@ -6,7 +6,7 @@ canvas {
   height: auto;
   aspect-ratio: 1;
   border-radius: 18px;
-  background: #17331f;
+  background: var(--hedge);
   box-shadow: 0 10px 30px -12px rgb(20 40 20 / 0.6);
 }
 
