@@ -32,13 +32,6 @@ test "a link to no book says so, and shows the first screen" {
   expect tab.count(css(".levels a")) == 4
 }
 
-test "every screen fits a small phone" {
-  tab = open_page(each("/", "/?puzzle=lesson-3", "/?puzzle=fortnight-1"))
-  tab.resize(340, 640)
-  expect not tab.overflows_horizontally(css("html"))
-  expect not tab.overflows_horizontally(css(".side"))
-}
-
 fn fits_across(tab: BrowserTab, target: Str, width: Int) -> Bool {
   tab.bounding_boxes(target).all(box => 0.0 <= box.x and box.x + box.width <= F64(width))
 }
@@ -58,50 +51,42 @@ test "on a small touch screen, the tools, a hint and Next puzzle all fit" {
   expect fits_across(tab, "Next puzzle", 340)
 }
 
-test "on touch phones and tablets, a fortnight fits the width, with or without a hint" {
-  set_time_limit(120s)
-  tab = open_page("/?puzzle=fortnight-999", is_touch: true, window: (340, 640))
-  for _ in 0..3 {
-    for (width, height) in [
-      (340, 640), (360, 740), (375, 667), (390, 844), (667, 375), (821, 1180), (834, 1194),
-      (840, 1194),
-    ] {
-      tab.resize(width, height)
-      expect not tab.overflows_horizontally(css("html, .side, .diary"))
-      expect ["Newt’s band on day 14", "Moth’s band on day 14"].all(
-        it => fits_across(tab, it, width)
-      )
-    }
-
-    tab.tap("Hint")
-  }
-}
-
 // Real devices, and each side of the widths at which the layout changes, upright and sideways.
 const windows: List<(Int, Int)> = [
   (340, 640), (360, 740), (375, 667), (390, 844), (412, 780), (425, 800), (504, 900), (505, 900),
   (521, 900), (640, 640), (641, 640), (667, 375), (667, 660), (720, 700), (820, 375), (820, 1180),
-  (821, 375), (821, 1180), (840, 1194), (900, 1200), (1024, 768), (1024, 1366), (1366, 640),
+  (821, 375), (821, 1180), (834, 1194), (840, 1194), (900, 1200), (1024, 768), (1024, 1366),
+  (1366, 640),
 ]
 
 const boxes = "html, header, .heading, .scene, .under-stage, .crumbs, .side, .tools, .tools button, .diary, .coach"
 
+// It's reached from its address by the keys and then the picks. If `is_begun`, Fortnight no. 999
+// has a mark already, so it's under Carry on, and has other hints.
+data Screen { address: Str, is_begun: Bool = false, keys: List<Str> = [], picks: List<Str> = [] }
+
 test "with a finger or a mouse, every screen fits each window, and has controls to suit" {
   set_time_limit(180s)
   is_touch = each(true, false)
-  (address, keys, picks): (Str, List<Str>, List<Str>) = each(
-    ("/", [], []),
-    ("/?book=fortnight&page=10", [], []),
-    ("/?puzzle=lesson-1", ["h", "h"], []),
-    ("/?puzzle=fortnight-1", ["b", "b", "q", "q", "q", "q"], []),
-    ("/?puzzle=fortnight-999", ["h", "h"], []),
-    ("/?puzzle=stroll-2", [], stroll_2),
+  screen = each(
+    Screen { address: "/" },
+    Screen { address: "/", is_begun: true },
+    Screen { address: "/?book=fortnight&page=10", is_begun: true },
+    Screen { address: "/?puzzle=lesson-1", keys: ["h", "h"] },
+    Screen { address: "/?puzzle=lesson-3" },
+    Screen { address: "/?puzzle=fortnight-1" },
+    Screen { address: "/?puzzle=fortnight-1", keys: ["b", "b", "q", "q", "q", "q"] },
+    Screen { address: "/?puzzle=fortnight-999" },
+    Screen { address: "/?puzzle=fortnight-999", keys: ["h"] },
+    Screen { address: "/?puzzle=fortnight-999", keys: ["h", "h"] },
+    Screen { address: "/?puzzle=fortnight-999", is_begun: true, keys: ["h", "h"] },
+    Screen { address: "/?puzzle=stroll-2", picks: stroll_2 },
   )
   tab = open_page("/?puzzle=fortnight-999", is_touch: is_touch, window: (340, 640))
-  tab.click("Day 1, Lollo")
-  tab.visit(address)
-  for key in keys { tab.press(key) }
-  pick_all(tab, picks)
+  if screen.is_begun { tab.click("Day 1, Lollo") }
+  tab.visit(screen.address)
+  for key in screen.keys { tab.press(key) }
+  pick_all(tab, screen.picks)
 
   for (width, height) in windows {
     tab.resize(width, height)
@@ -109,7 +94,7 @@ test "with a finger or a mouse, every screen fits each window, and has controls 
     expect fits_across(tab, css("main :is(a, button, input, p, h1)"), width)
     expect tab.bounding_boxes(css("main :is(a, button)"))
       .all(it => min(it.width, it.height) >= 24.0)
-    if is_touch and address.contains("puzzle") {
+    if is_touch and screen.address.contains("puzzle") {
       expect tab.bounding_boxes(css(".tools button"))
         .all(it => it.width >= 44.0 and it.height >= 38.0)
       expect tab.bounding_boxes(css(".diary button")).all(it => min(it.width, it.height) >= 32.0)
