@@ -1,5 +1,5 @@
 import test_tabs { BrowserTab, TestColor, css, open_tab, wait }
-import ./helpers { color_at, filled_squares, open_puzzle, point_at, row, text_of }
+import ./helpers { color_at, diary, filled_squares, open_puzzle, point_at, row, text_of }
 
 with test_tabs
 
@@ -16,6 +16,20 @@ test "zooming into a bed reads its days from the latest back, and they can be wr
   expect [row(tab, 1), row(tab, 2), row(tab, 3)] == ["....", "O...", "...O"]
   tab.click("Undo")
   expect text_of(tab, ".tally") == "0 of 3 days"
+}
+
+test "README.md's example solves Lesson 1" {
+  tab = open_puzzle("lesson-1")
+  expect text_of(tab, ".caption b") == "Robin saw the snail in this bed on day 3"
+  for (east, north) in [(0.75, 0.25), (0.25, 0.75), (0.75, 0.75)] {
+    point_at(tab, east, north)
+    tab.pointer_down()
+    tab.pointer_up()
+  }
+
+  tab.click("Write in")
+  expect diary(tab, 3) == [".O..", "O...", "...O"] and text_of(tab, ".tally") == "Solved"
+  expect tab.is_visible("From the pot")
 }
 
 test "the zoom glides to its quarter, even if it's sent elsewhere on the way" {
